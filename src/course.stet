@@ -1,0 +1,51 @@
+// What the coach sets: the slope, the gates and the skis.
+import ./slope { Distance, Slope, metre }
+
+// A skier has to be this far from a pole, to have both skis on one side of it.
+pub const clearance = 200
+
+// A skier who aims at a gate aims this far to the side of its pole.
+pub const aiming_room = 500
+
+// As seen from the finish, looking up the hill.
+pub type Side = left | right
+
+// A turning pole, and the side to pass it on.
+pub data Gate { x: Distance, y: Distance, side: Side }
+
+// Returns how far `x` is from the pole, which is negative on the wrong side.
+pub fn Gate.room(self, x: Distance) -> Int {
+  match @side {
+    :left => @x - x
+    :right => x - @x
+  }
+}
+
+pub fn Gate.aiming_point(self) -> Int {
+  match @side {
+    :left => @x - aiming_room
+    :right => @x + aiming_room
+  }
+}
+
+pub type Radius = Int where metre <= it <= 1000 * metre
+
+// The share of the speed that a degree of skid wastes, in thousandths of a percent.
+pub type Waste = Int where 1 <= it <= 100_000
+
+pub data Skis { carving_radius: Radius, waste: Waste }
+
+// The start is on the slope's top edge, and the finish is its whole bottom edge.
+pub data Course { name: Text, slope: Slope, start: Distance, gates: List<Gate>, skis: Skis }
+  where start <= slope.width,
+    every gate in gates { 0 < gate.y < slope.length },
+    every i in 1..gates.size { gates[i - 1].y < gates[i].y }
+
+test "room is measured toward the side to pass on" {
+  expect Gate { x: 5000, y: 1, side: :left }.room(4000) == 1000
+  expect Gate { x: 5000, y: 1, side: :right }.room(4000) == -1000
+}
+
+test "the aiming point clears the pole" (gate: Gate) {
+  if Distance.of(gate.aiming_point()) is some(x) { expect gate.room(x) >= clearance }
+}
