@@ -1,0 +1,163 @@
+// How a skier moves. A run is a chain of steps, each a circular arc to a level a little further
+// down the map.
+import ./course { Course, Skis }
+import ./slope { Distance, in_metres, metre }
+
+const gravity = 9.81
+const snow_friction = 0.06
+const air_drag = 0.005  // Per metre. It's that of a 50 kg skier who stands fairly upright.
+const push_off = 2_000_000
+
+// Even a skid can't turn more tightly than this radius.
+const skidding_radius = 3 * metre
+
+// A heading is the sine of the angle from straight down the map, in millionths, and is positive
+// toward the right. Along a circular arc, the sine changes by the descent over the radius, so
+// whether a turn is too tight is an exact question about whole numbers.
+pub const sideways = 1_000_000
+pub const max_heading = 980_000  // about 78 degrees
+pub type Heading = Int where -max_heading <= it <= max_heading
+
+// How far down the map one step goes.
+pub type Descent = Int where 1 <= it <= metre
+
+pub type Speed = Int where it >= 0  // micrometres a second
+pub type Microseconds = Int where it >= 0
+
+pub data Skier { x: Distance, y: Distance, heading: Heading, speed: Speed, time: Microseconds }
+
+pub fn at_start(course: Course) -> Skier {
+  Skier { x: course.start, y: 0, heading: 0, speed: push_off, time: 0 }
+}
+
+pub fn sine(heading: Heading) -> F64 { F64(heading) / 1e6 }
+pub fn cosine(heading: Heading) -> F64 { (1.0 - sine(heading) * sine(heading)).sqrt() }
+pub fn Skier.metres_a_second(self) -> F64 { F64(@speed) / 1e6 }
+
+// The largest change of heading that the skis can carve in one step.
+pub fn carving_limit(skis: Skis, descent: Descent) -> Int {
+  descent * sideways / skis.carving_radius
+}
+
+// The largest change of heading in one step, skidding or not.
+pub fn turning_limit(skis: Skis, descent: Descent) -> Int {
+  descent * sideways / min(skis.carving_radius, skidding_radius)
+}
+
+// Returns the heading nearest to `wanted` that one step can turn to.
+pub fn turn_toward(skis: Skis, from: Heading, wanted: Int, descent: Descent) -> Heading {
+  limit = turning_limit(skis, descent)
+  wanted.clamp(max(from - limit, -max_heading), min(from + limit, max_heading))
+}
+
+pub data Turn { from: Heading, to: Heading, descent: Descent }
+
+pub fn turn_between(before: Skier, after: Skier) -> Turn {
+  Turn { from: before.heading, to: after.heading, descent: after.y - before.y }
+}
+
+fn Turn.size(self) -> Int { (@to - @from).abs() }
+
+pub fn Turn.is_skidded(self, skis: Skis) -> Bool { @size() > carving_limit(skis, @descent) }
+
+// The arc's radius is `descent * sideways / |to - from|`.
+spec fn is_tighter_than(turn: Turn, radius: Int) -> Bool {
+  turn.descent * sideways < radius * (turn.to - turn.from).abs()
+}
+
+// One over the radius in metres, and positive when the skier is turning toward the right.
+pub fn Turn.curvature(self) -> F64 { (sine(@to) - sine(@from)) / in_metres(@descent) }
+
+// The tangent of half of the angle that's turned.
+fn Turn.half_tangent(self) -> F64 { F64(@size()) / 1e6 / (cosine(@from) + cosine(@to)) }
+
+// How far the arc goes toward the right, in millimetres.
+fn Turn.drift(self) -> Int {
+  slant = (sine(@from) + sine(@to)) / (cosine(@from) + cosine(@to))
+  (F64(@descent) * slant).round().to_int() else panic("a heading is never quite sideways")
+}
+
+// The arc's length on the map, in metres. It's the chord, with the first term of the arc's series.
+pub fn Turn.length(self) -> F64 {
+  across = in_metres(@drift())
+  down = in_metres(@descent)
+  (across * across + down * down).sqrt() * (1.0 + @half_tangent() * @half_tangent() / 6.0)
+}
+
+// The part of the turn that the skis couldn't carve.
+pub fn Turn.skidded_degrees(self, skis: Skis) -> F64 {
+  if not @is_skidded(skis) { return 0.0 }
+  skidded_share = F64(@size() - carving_limit(skis, @descent)) / F64(@size())
+  (2.0 * @half_tangent().atan()).to_degrees() * skidded_share
+}
+
+fn after_skidding(skis: Skis, turn: Turn, speed: Speed) -> Speed {
+  claim if is_tighter_than(turn, skis.carving_radius) {
+    result < speed or result == speed == 0
+  } else {
+    result == speed
+  }
+
+  if not turn.is_skidded(skis) { return speed }
+  share = turn.skidded_degrees(skis) * F64(skis.waste) / 100_000.0
+  wasted = (F64(speed) * share).to_int(low: 0) else panic("a share of a speed is a speed")
+
+  // The 1 rounds the loss up, so that the slightest skid costs something.
+  if wasted >= speed { 0 } else { speed - wasted - 1 }
+}
+
+// What a step would do on skis that could carve any turn. The speed is 0 if the skier stops.
+data Glide { speed: Speed, metres: F64 }
+
+fn glide(course: Course, skier: Skier, turn: Turn, x: Distance) -> Glide {
+  drop = course.slope.height(skier.x, skier.y) - course.slope.height(x, skier.y + turn.descent)
+  on_map = turn.length()
+  metres = (on_map * on_map + drop * drop).sqrt()
+  squared = skier.metres_a_second() * skier.metres_a_second()
+
+  // The snow carries the skier's weight and the force of the turn, and rubs in proportion.
+  weight = gravity * on_map / metres
+  turning = squared * turn.curvature()
+  friction = snow_friction * (weight * weight + turning * turning).sqrt()
+  energy = (squared + 2.0 * (gravity * drop - friction * metres)) / (1.0 + 2.0 * air_drag * metres)
+  if energy <= 0.0 { return Glide { speed: 0, metres } }
+
+  speed = (energy.sqrt() * 1e6).to_int(low: 0) else panic("the slope's heights limit the speed")
+  Glide { speed, metres }
+}
+
+// Why a skier can't go on.
+pub type Halt = stopped | left_slope
+pub type Step = moved(Skier) | halted(Halt)
+
+// Moves a skier `descent` down the map, along the arc that ends with `heading`.
+pub fn step(course: Course, skier: Skier, heading: Heading, descent: Descent) -> Step {
+  require (heading - skier.heading).abs() <= turning_limit(course.skis, descent)
+
+  claim if result is :moved(next) {
+    next.y == skier.y + descent and next.heading == heading and next.time >= skier.time
+  }
+
+  // A turn that's too tight ends slower than the same turn would if it were carved.
+  claim if result is :moved(next) {
+    turn = Turn { from: skier.heading, to: heading, descent }
+    carved = glide(course, skier, turn, next.x).speed
+    if is_tighter_than(turn, course.skis.carving_radius) {
+      next.speed < carved
+    } else {
+      next.speed == carved
+    }
+  }
+
+  turn = Turn { from: skier.heading, to: heading, descent }
+  x = skier.x + turn.drift()
+  if x < 0 or x > course.slope.width { return :halted(:left_slope) }
+
+  carved = glide(course, skier, turn, x)
+  speed = after_skidding(course.skis, turn, carved.speed)
+  if speed == 0 { return :halted(:stopped) }
+
+  seconds = 2.0 * carved.metres / (F64(skier.speed + speed) / 1e6)
+  taken = (seconds * 1e6).round().to_int(low: 0) else panic("a skier who moves arrives")
+  :moved(Skier { x, y: skier.y + descent, heading, speed, time: skier.time + taken })
+}
