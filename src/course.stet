@@ -41,6 +41,13 @@ pub data Course { name: Text, slope: Slope, start: Distance, gates: List<Gate>, 
     every gate in gates { 0 < gate.y < slope.length },
     every i in 1..gates.size { gates[i - 1].y < gates[i].y }
 
+// The levels where a run is timed: each gate's, and then the finish.
+pub fn Course.checkpoints(self) -> List<Distance> {
+  var levels = @gates.map(gate => gate.y)
+  levels.push(@slope.length)
+  levels
+}
+
 test "room is measured toward the side to pass on" {
   expect Gate { x: 5000, y: 1, side: :left }.room(4000) == 1000
   expect Gate { x: 5000, y: 1, side: :right }.room(4000) == -1000

@@ -1,0 +1,23 @@
+import ./course { Gate }
+import ./samples { even_course }
+
+test "a step ends level with every gate, however they're spaced" {
+  gates = [1, 2, 1003, 7777, 9999].map(y => Gate { x: 1000, y, side: :right })
+  course = even_course(10, 3.0, gates)
+  run = ski(course, (_, _, _) => 0)
+  expect run.halt is none
+  for y in course.checkpoints() { expect run.at_level(y) is not none }
+}
+
+test "no steering turns more tightly than a radius of 3 m" (wishes: [Int; 12]) {
+  points = ski(even_course(12, 6.0), (number, _, _) => wishes[number]).points
+  for i in 1..points.size {
+    expect physics.turn_between(points[i - 1], points[i]).curvature().abs() <= 1.0 / 3.0
+  }
+}
+
+test "a track ends where the skier halts" {
+  flat = ski(even_course(50, 0.0), (_, _, _) => 0)
+  expect flat.halt == :stopped and flat.points.size == 4  // The push-off carries him 3.3 m.
+  expect ski(even_course(50, 40.0), (_, _, _) => 800_000).halt == :left_slope
+}
