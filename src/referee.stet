@@ -1,0 +1,93 @@
+// Judges and times a track, knowing nothing of how it was steered.
+import ./course { Course, Gate, clearance }
+import ./physics { Halt, Skier }
+import ./timing { Hundredths, clock_reading }
+import ./track { Track }
+
+pub type Fault = wrong_side | straddled | halted(Halt)
+
+// `gate` counts from 0. It's one past the last gate if only the finish was missed.
+pub data Miss { gate: Size, fault: Fault }
+pub type Outcome = finished(Hundredths) | missed(Miss)
+
+// There's a split and a section for each gate before the first miss, and for the finish.
+pub type Verdict {
+  pub readonly outcome: Outcome,
+  pub readonly splits: List<Hundredths>,
+  pub readonly sections: List<Int>,
+}
+  claim @sections.size == @splits.size
+  claim if @outcome is :finished(time) { @sections.sum() == time }
+
+fn verdict(outcome: Outcome, take splits: List<Hundredths>) -> Verdict {
+  proved require if outcome is :finished(time) { splits.last() == time }
+
+  Verdict { outcome, sections: timing.sections(splits), splits }
+}
+
+// Level with the pole, and at least 20 cm from it on the correct side.
+spec fn is_through(skier: Skier, gate: Gate) -> Bool {
+  skier.y == gate.y and match gate.side {
+    :left => skier.x <= gate.x - 200
+    :right => skier.x >= gate.x + 200
+  }
+}
+
+spec fn passes(track: Track, gate: Gate) -> Bool {
+  any skier in track.points { is_through(skier, gate) }
+}
+
+pub fn judge(course: Course, track: Track) -> Verdict {
+  // A run is timed only if it passes every gate, and its time is the clock's at the finish.
+  claim if result.outcome is :finished(time) {
+    (every gate in course.gates { passes(track, gate) }) and any skier in track.points {
+      skier.y == course.slope.length and time == skier.time / 10_000
+    }
+  }
+
+  // The miss that's named is real, and is the first.
+  claim if result.outcome is :missed(miss) {
+    miss.gate <= course.gates.size
+      and (every i in 0..miss.gate { passes(track, course.gates[i]) })
+      and if miss.gate < course.gates.size {
+        not passes(track, course.gates[miss.gate])
+      } else {
+        every skier in track.points { skier.y != course.slope.length }
+      }
+  }
+
+  var splits = List<Hundredths>()
+  for number, gate in course.gates {
+    skier = track.at_level(gate.y) else return verdict(never_reached(track, number), splits)
+    if fault_at(gate, skier) is some(fault) {
+      return verdict(:missed(Miss { gate: number, fault }), splits)
+    }
+
+    splits.push(clock_reading(skier.time))
+  }
+
+  finisher = track.at_level(course.slope.length)
+    else return verdict(never_reached(track, course.gates.size), splits)
+  time = clock_reading(finisher.time)
+  splits.push(time)
+  verdict(:finished(time), splits)
+}
+
+// Judges a skier who's level with the gate.
+pub fn fault_at(gate: Gate, skier: Skier) -> Fault? {
+  room = gate.room(skier.x)
+  if room >= clearance { none } else if room > -clearance { :straddled } else { :wrong_side }
+}
+
+fn never_reached(track: Track, gate: Size) -> Outcome {
+  halt = track.halt else panic("a track that doesn't halt crosses every checkpoint")
+  :missed(Miss { gate, fault: :halted(halt) })
+}
+
+// The gates that a track passes are passed in the course's order, and the clock never runs back.
+pub proof fn gates_are_passed_in_order(course: Course, track: Track, gate: Size, a: Size, b: Size) {
+  require gate + 1 < course.gates.size, a < track.points.size, b < track.points.size
+  require is_through(track.points[a], course.gates[gate])
+  require is_through(track.points[b], course.gates[gate + 1])
+  claim a < b and track.points[a].time <= track.points[b].time
+}
