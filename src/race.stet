@@ -1,0 +1,72 @@
+// The two runs: the simple skier's, and the best that several sweeps of the search can find.
+import ./aimer
+import ./course { Course }
+import ./referee { Verdict }
+import ./search { Focus, Resolution }
+import ./slope { metre }
+import ./track { Track }
+
+pub data Run { track: Track, verdict: Verdict }
+pub data Race { planner: Run, aimer: Run }
+
+// The resolution of the usual sweeps. It leaves room for the finest wide one.
+pub type Effort = Int where 2 <= it <= 40
+
+// Each wide sweep is only made if those before it found no way down. A coarse one can overlook a
+// narrow way through, so they get finer before a course is given up. Spreads are in millimetres.
+const wide_sweeps = [(3 * metre, 1), (metre, 2), (5 * metre, 3)]
+
+// These sweeps polish the best line, each more closely than the last.
+const close_spreads = [2000, 1200, 800, 400, 200, 100, 50]
+
+pub fn hold(course: Course, effort: Effort = 32) -> Race {
+  // The referee judges both runs, each by its own track.
+  claim is_judged(course, result.planner) and is_judged(course, result.aimer)
+
+  // If the simple skier finishes, so does the planner, and in no more time.
+  claim finishes_no_later(result.planner, result.aimer)
+
+  simple = judged(course, aimer.ski(course))
+  var best = simple
+  for (spread, fineness) in wide_sweeps {
+    found = attempt(course, search.around_gates(course, spread), effort * fineness)
+    best = better_of(best, found)
+    if found.verdict.outcome is :finished(_) { break }
+  }
+
+  for spread in close_spreads {
+    if best.verdict.outcome is :missed(_) { break }
+    best = better_of(best, attempt(course, search.around_track(best.track, spread), effort))
+  }
+
+  Race { planner: best, aimer: simple }
+}
+
+spec fn is_judged(course: Course, run: Run) -> Bool {
+  run.verdict == referee.judge(course, run.track)
+}
+
+spec fn finishes_no_later(run: Run, rival: Run) -> Bool {
+  :finished(to_beat) = rival.verdict.outcome else return true
+  run.verdict.outcome is :finished(time) and time <= to_beat
+}
+
+fn judged(course: Course, take track: Track) -> Run {
+  Run { verdict: referee.judge(course, track), track }
+}
+
+fn attempt(course: Course, focus: Focus, resolution: Resolution) -> Run {
+  judged(course, search.sweep(course, focus, resolution))
+}
+
+// A finish beats a miss, and a late miss beats an early one. A tie goes to the challenger.
+fn better_of(take holder: Run, take challenger: Run) -> Run {
+  is_better = match (holder.verdict.outcome, challenger.verdict.outcome) {
+    (:finished(held), :finished(time)) => time <= held
+    (:finished(_), :missed(_)) => false
+    (:missed(_), :finished(_)) => true
+    (:missed(held), :missed(miss)) => miss.gate >= held.gate
+  }
+
+  if is_better { challenger } else { holder }
+}

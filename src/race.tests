@@ -1,0 +1,70 @@
+import random
+import ./course { Gate, Skis }
+import ./physics
+import ./samples { even_course, gate }
+import ./slope { Slope }
+
+fn time_of(run: Run) -> Int {
+  :finished(time) = run.verdict.outcome else panic("the run didn't finish")
+  time
+}
+
+test "the planner turns before the gate, and wins" {
+  gates = [gate(23, 14, :right), gate(18, 28, :left), gate(23, 42, :right), gate(18, 56, :left)]
+  race = hold(even_course(66, 15.0, gates), 16)
+  expect time_of(race.planner) + 50 < time_of(race.aimer)
+
+  // At the second gate he's already heading for the third, while the aimer still heads away.
+  expect race.planner.track.at_level(28 * metre) is some(early) and early.heading > 0
+  expect race.aimer.track.at_level(28 * metre) is some(late) and late.heading < -300_000
+}
+
+test "with no gates on an even slope, nothing beats going straight" {
+  race = hold(even_course(40, 10.0), 8)
+  expect time_of(race.planner) == time_of(race.aimer)
+}
+
+test "the planner gets through a pair of gates that catches the aimer out" {
+  race = hold(even_course(30, 9.0, [gate(26, 12, :right), gate(25, 15, :left)]), 16)
+  expect race.aimer.verdict.outcome == :missed(referee.Miss { gate: 1, fault: :wrong_side })
+  expect race.planner.verdict.outcome is :finished(_)
+}
+
+test "nobody finishes on the flat" {
+  race = hold(even_course(30, 0.0, [gate(22, 15, :right)]), 8)
+  expect race.planner.verdict.outcome == :missed(referee.Miss { gate: 0, fault: :halted(:stopped) })
+  expect race.aimer.verdict.outcome == race.planner.verdict.outcome
+}
+
+fn bumpy_course(edit rng: random.Rng) -> Course {
+  drop = 3.0 + 2.0 * rng.float()
+  heights = List.filled_by(9 * 5, i => F64(4 - i / 9) * drop + rng.float())
+  Course {
+    name: "Bumpy",
+    slope: Slope { width: 80 * metre, length: 40 * metre, columns: 9, rows: 5, heights },
+    start: 40 * metre,
+    gates: [],
+    skis: Skis { carving_radius: 4 * metre + rng.below(25 * metre), waste: 100 + rng.below(900) },
+  }
+}
+
+// Someone swerves down at random, and a pole is set just inside each of his turns.
+test "where a line is known to exist, the planner finds one that's as quick" {
+  var rng = random.new(u64(each(0..12)))
+  open = bumpy_course(edit rng)
+  swerves = List.filled_by(8, i => (200_000 + rng.below(600_000)) * if i % 2 == 0 { 1 } else { -1 })
+  steps = 5 + rng.below(6)
+  known = track.ski(open, (number, _, _) => swerves[number / steps])
+
+  var gates = List<Gate>()
+  for i in 1..known.points.size - 1 {
+    physics.Skier { x, y, heading, .. } = known.points[i]
+    next = known.points[i + 1].heading
+    if heading > 0 and next <= 0 { gates.push(Gate { x: x - 300, y, side: :right }) }
+    if heading < 0 and next >= 0 { gates.push(Gate { x: x + 300, y, side: :left }) }
+  }
+
+  course = Course { ..open, gates }
+  expect gates.size >= 3
+  expect time_of(hold(course, 16).planner) <= time_of(judged(course, known))
+}

@@ -1,0 +1,176 @@
+// Searches for a quick line.
+//
+// A sweep takes a crowd of skiers down the course a step at a time. Each tries several turns, and
+// of those who end up with much the same position and heading, only the best few go on: one for
+// each way of trading time for speed. Nobody is dropped for being behind a skier who's somewhere
+// else, so one who gives up time to turn early is still there when it pays off.
+import ./aimer
+import ./course { Course, Gate }
+import ./physics { Descent, Heading, Skier, sideways }
+import ./referee
+import ./slope { in_metres, metre }
+import ./track { Stretch, Track }
+
+// How many positions, and how many headings, a sweep tells apart.
+pub type Resolution = Int where 2 <= it <= 128
+
+// Speed is worth the time that it would save over a horizon, which is in metres.
+const horizons = [8.0, 45.0]
+
+// Where a sweep looks most closely after one step.
+pub data Mark { x: Int, heading: Int }
+
+// A sweep's cells are finest along `marks`, which has one for each step. Half of the cells are
+// within `spread` of them, and the rest grow to cover the whole slope.
+pub data Focus { marks: List<Mark>, spread: Mark }
+
+// Looks along the straight lines from pole to pole.
+pub fn around_gates(course: Course, spread: Int) -> Focus {
+  var marks = List<Mark>(), x: Int = course.start, y = 0
+  for stretch in track.stretches(course) {
+    if course.gates.get(stretch.gate) is some(gate) {
+      x += (gate.aiming_point() - x) * stretch.descent / (gate.y - y)
+    }
+
+    y += stretch.descent
+    marks.push(Mark { x, heading: 0 })
+  }
+
+  Focus { marks, spread: Mark { x: spread, heading: sideways } }
+}
+
+// Looks along a track that got to the finish.
+pub fn around_track(line: Track, spread: Int) -> Focus {
+  marks = line.points[1..].map(skier => Mark { x: skier.x, heading: skier.heading })
+
+  // A line that strays by a metre does so over some 6 m of the hill.
+  Focus { marks, spread: Mark { x: spread, heading: spread * sideways / (6 * metre) } }
+}
+
+// `parent` is where he came from, in the crowd of the step before.
+data Racer { skier: Skier, parent: u16 }
+
+// All that's kept of a racer once the crowd has moved on.
+data Link { heading: i32, parent: u16 }
+
+// Returns the quickest line that the sweep finds. If nobody gets through a gate, it's the line
+// of whoever came closest, which goes on by aiming at each gate.
+pub fn sweep(course: Course, focus: Focus, resolution: Resolution) -> Track {
+  var crowd: List<Racer> = [Racer { skier: physics.at_start(course), parent: 0 }]
+  var history = List<List<Link>>()
+  var obstacle: Gate? = none
+  for number, stretch in track.stretches(course) {
+    var cells = Cells.new(focus.marks[number], focus.spread, resolution)
+    advance(course, crowd, stretch, edit cells)
+    next = cells.survivors()
+    if next.is_empty() {
+      obstacle = course.gates.get(stretch.gate)
+      break
+    }
+
+    history.push(next.map(racer => Link {
+      heading: i32(racer.skier.heading),
+      parent: racer.parent,
+    }))
+
+    crowd = next
+  }
+
+  headings = trace_back(history, leader(crowd, obstacle))
+  track.ski(course, (number, stretch, skier) => {
+    headings.get(number) else aimer.aim(course, stretch, skier)
+  })
+}
+
+// Offers `cells` every legal step that the crowd tries.
+fn advance(course: Course, crowd: [Racer], stretch: Stretch, edit cells: Cells) {
+  y = crowd[0].skier.y + stretch.descent
+  remaining = in_metres(course.slope.length - y)
+  turns = turns_to_try(course, stretch.descent)
+  for parent, racer in crowd {
+    from = racer.skier
+    for wanted in turns.map(turn => from.heading + turn) + cells.headings_to_try() {
+      heading = physics.turn_toward(course.skis, from.heading, wanted, stretch.descent)
+      :moved(skier) = physics.step(course, from, heading, stretch.descent) else continue
+      if course.gates.get(stretch.gate) is some(gate)
+          and gate.y == y
+          and referee.fault_at(gate, skier) is not none {
+        continue
+      }
+
+      cells.offer(Racer { skier, parent: u16(parent) }, remaining)
+    }
+  }
+}
+
+// Going straight, and to each side two carved turns and two skids.
+fn turns_to_try(course: Course, descent: Descent) -> List<Int> {
+  carved = physics.carving_limit(course.skis, descent)
+  skidded = physics.turning_limit(course.skis, descent) - carved
+  var turns: List<Int> = [0]
+  for size in [carved / 2, carved, carved + skidded / 4, carved + skidded] {
+    turns.push_unique(size)
+    turns.push_unique(-size)
+  }
+
+  turns
+}
+
+// The first to finish, or else whoever is best placed for the gate that stopped them all.
+fn leader(crowd: [Racer], obstacle: Gate?) -> Size {
+  crowd.find_min_by(racer => {
+    if obstacle is some(gate) { -gate.room(racer.skier.x) } else { racer.skier.time }
+  }) else panic("a crowd is never empty")
+}
+
+fn trace_back(history: [List<Link>], last: Size) -> List<Int> {
+  var headings = List<Int>(), at: Int = last
+  for links in reverse history {
+    headings.push(links[at].heading)
+    at = links[at].parent
+  }
+
+  headings.reversed()
+}
+
+// The best racers so far for one step. Each cell has a slot for each horizon.
+type Cells { mark: Mark, spread: Mark, resolution: Resolution, slots: List<Slot?> }
+data Slot { racer: Racer, cost: F64 }
+
+fn Cells.new(mark: Mark, spread: Mark, resolution: Resolution) -> Cells {
+  slots = List<Slot?>.filled(resolution * resolution * horizons.size, none)
+  Cells { mark, spread, resolution, slots }
+}
+
+// The marked heading and one close by on each side, with which a sweep makes fine changes.
+fn Cells.headings_to_try(self) -> List<Int> {
+  nudge = @spread.heading / 8
+  [@mark.heading, @mark.heading - nudge, @mark.heading + nudge]
+}
+
+fn Cells.offer(edit self, racer: Racer, remaining: F64) {
+  skier = racer.skier
+  across = band(skier.x - @mark.x, @spread.x, @resolution)
+  turned = band(skier.heading - @mark.heading, @spread.heading, @resolution)
+  for lane, horizon in horizons {
+    cost = F64(skier.time) / 1e6 + min(horizon, remaining) / skier.metres_a_second()
+    edit slot = @slots[(across * @resolution + turned) * horizons.size + lane]
+    if slot is some(held) and held.cost <= cost { continue }
+    slot = Slot { racer, cost }
+  }
+}
+
+// Sorts any offset into one of `count` bands, which are narrowest around 0.
+fn band(offset: Int, spread: Int, count: Resolution) -> Int {
+  require spread > 0
+  claim 0 <= result < count
+
+  reach = offset.abs() + spread
+  count * (offset + reach) / (2 * reach)
+}
+
+fn Cells.survivors(self) -> List<Racer> {
+  var racers = @slots.filter_map(slot => slot?.racer)
+  racers.dedup()  // One racer is often the best at every horizon.
+  racers
+}

@@ -1,0 +1,37 @@
+import ./samples { even_course, gate }
+
+fn wide_sweep(course: Course) -> Track { sweep(course, around_gates(course, 3 * metre), 16) }
+
+// Tries every sequence of full turns, full carves and straight steps.
+fn quickest_by_trying_all(course: Course, skier: Skier) -> Int? {
+  if course.gates.any(pole => pole.y == skier.y and pole.room(skier.x) < 200) { return none }
+  if skier.y == course.slope.length { return skier.time }
+  [-333_333, -100_000, 0, 100_000, 333_333]
+    .filter_map(turn => {
+      heading = try Heading.of(skier.heading + turn)
+      :moved(next) = physics.step(course, skier, heading, metre) else return none
+      quickest_by_trying_all(course, next)
+    })
+    .min()
+}
+
+test "on a tiny course, a sweep is as quick as trying every sequence of turns" {
+  course = even_course(8, 3.0, [gate(each(20, 21), 3, :right), gate(each(20, 21), 7, :left)])
+  line = sweep(course, around_gates(course, metre), 32)
+  quickest = quickest_by_trying_all(course, physics.at_start(course)) else panic("there's a way")
+  expect referee.judge(course, line).outcome is :finished(time) and time <= quickest / 10_000
+}
+
+test "a sweep goes round a mound that stops a straight run" {
+  even = even_course(40, 10.0)
+  heights = List.filled_by(25, i => F64(4 - i / 5) * 2.5 + if i == 12 { 6.0 } else { 0.0 })
+  course = Course { ..even, slope: slope.Slope { ..even.slope, columns: 5, rows: 5, heights } }
+  expect aimer.ski(course).halt == :stopped
+  expect wide_sweep(course).halt is none
+}
+
+test "a gate that's out of reach is the one that's missed" {
+  course = even_course(30, 8.0, [gate(21, 10, :right), gate(35, 20, :right), gate(2, 21, :left)])
+  expect referee.judge(course, wide_sweep(course)).outcome
+    == :missed(referee.Miss { gate: 2, fault: :wrong_side })
+}
