@@ -4,20 +4,20 @@ name Club hill, Tuesday training
 slope 32 160   # width and length, on the map
 start 16       # from the left edge
 carve 10       # the radius of the tightest turn that the skis can carve
-skid 0.6       # percent of the speed that's lost for each degree of skid
+skid 0.4       # percent of the speed that's lost for each degree of skid
 
 # From the left edge, down from the start, and the side of the pole to pass on.
-gate 19 14 right
-gate 13.5 28 left
-gate 19 42 right
-gate 13 56 left
-gate 19.5 71 right
-gate 12 86 left
-gate 17.5 99 right
-gate 14 110 left
-gate 20.5 124 right
-gate 15 138 left
-gate 18.5 150 right
+gate 18 14 right
+gate 14.5 28 left
+gate 18.5 42 right
+gate 14.5 56 left
+gate 18.5 71 right
+gate 13.5 86 left
+gate 17 99 right
+gate 15 110 left
+gate 19.5 124 right
+gate 16 138 left
+gate 18 150 right
 
 # Evenly spaced rows, from the start down to the finish, each from the left edge to the right.
 heights 38.1 37.9 37.8 37.7 37.7 37.7 37.8 37.9 38.1

@@ -1,15 +1,51 @@
-// gateline COURSE
+// gateline COURSE [--carve METRES] [--skid PERCENT]
 import cli
 import io
 import system
+import ./course { Course }
 import ./course_file
+import ./race
+import ./report
 
 // Finds a quick line through a slalom course, and races it against a skier who aims at each gate.
 data Options {
   course: cli.File,  // the slope, the gates and the skis
+  carve: Text?,      // the radius of the tightest carved turn, in place of the course's
+  skid: Text?,       // the speed lost for each degree of skid, in place of the course's
 }
 
-Options is cli.Cli { course as "COURSE" }
+Options is cli.Cli {
+  course as "COURSE", carve as "--carve METRES", skid as "--skid PERCENT"
+}
+
+type Failure = bad_input(Text) | write_failed(Text)
+
+fn read_course(options: Options) -> Course {
+  text = io.read_text(options.course.path()) catch e { fail Failure.bad_input("{e}") }
+  var course = course_file.parse(text) catch mistake { fail Failure.bad_input(mistake.describe()) }
+  if options.carve is some(word) {
+    course.skis.carving_radius = course_file.parse_radius(word)
+      else fail Failure.bad_input("--carve: {course_file.radius_rule}")
+  }
+
+  if options.skid is some(word) {
+    course.skis.waste =
+      course_file.parse_waste(word) else fail Failure.bad_input("--skid: {course_file.waste_rule}")
+  }
+
+  course
+}
+
+// Returns whether a line was found.
+fn run(options: Options) -> Bool {
+  course = read_course(options)
+  runs = race.hold(course)
+  io.with_stdout(add => add(report.write(course, runs))) catch e {
+    fail Failure.write_failed("the results are incomplete: {e}")
+  }
+
+  runs.planner.verdict.outcome is :finished(_)
+}
 
 fn complain(exit_code: u8, message: Str) -> u8 {
   io.report(exit_code, "gateline: {system.unquoted_line(message)}")
@@ -17,8 +53,12 @@ fn complain(exit_code: u8, message: Str) -> u8 {
 
 fn main() -> u8 {
   options = cli.read<Options>("gateline") catch e { return cli.report(e) }
-  text = io.read_text(options.course.path()) catch e { return complain(2, "{e}") }
-  course = course_file.parse(text) catch mistake { return complain(2, mistake.describe()) }
-  Console.print("{course.name}: {course.gates.size.with_noun("gate", "gates")}")
-  0
+  found_line = run(options) catch failure {
+    return match failure {
+      :bad_input(message) => complain(2, message)
+      :write_failed(message) => complain(3, message)
+    }
+  }
+
+  if found_line { 0 } else { 1 }
 }

@@ -16,9 +16,46 @@ fn with_course(text: Str, scene: fn()) {
   scenarios.run(main, autostart: false, files: [("course", text)], scene)
 }
 
-test "a course is read" with scenarios {
+const short_results = """
+  Short
+  2 gates. The skis carve down to 8 m, and a degree of skid wastes 0.6% of the speed.
+
+                             Planner                    Aimer
+               section    time  km/h    section    time  km/h      gap
+  Gate 1          2.48    2.48    23       2.54    2.54    23    +0.06
+  Gate 2          1.59    4.07    32       1.82    4.36    29    +0.29
+  Finish          0.98    5.05    37       1.13    5.49    33    +0.44
+
+  The planner finished in 5.05 s, and skidded through 0 degrees.
+  The aimer finished in 5.49 s, and skidded through 44 degrees.
+  The planner wins by 0.44 s.
+
+  """
+
+test "both runs are timed" with scenarios {
   with_course(short, () => {
-    expect run_command("course") == CommandResult { stdout: "Short: 2 gates\n" }
+    expect run_command("course") == CommandResult { stdout: short_results }
+  })
+}
+
+test "options take the place of the course's skis" with scenarios {
+  with_course(short.replace("carve 8", "carve 30").replace("skid 0.6", "skid 2"), () => {
+    expect run_command("course --carve 8 --skid 0.6") == CommandResult { stdout: short_results }
+    expect run_command("course --skid 0") == CommandResult {
+      exit_code: 2,
+      stderr: "gateline: --skid: the skid's waste must be one number, from 0.001 to 100 percent\n",
+    }
+
+    expect run_command("course --carve wide").exit_code == 2
+  })
+}
+
+test "if no line is found, the miss is named and the exit code is 1" with scenarios {
+  with_course(short.replace("gate 6.5 21", "gate 1 11"), () => {
+    result = run_command("course")
+    expect result.exit_code == 1
+    expect result.stdout.contains("The planner missed gate 2: wrong side of the pole.\n")
+    expect result.stdout.ends_with("No line through this course was found.\n")
   })
 }
 

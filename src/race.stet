@@ -1,6 +1,7 @@
 // The two runs: the simple skier's, and the best that several sweeps of the search can find.
 import ./aimer
 import ./course { Course }
+import ./physics { Skier }
 import ./referee { Verdict }
 import ./search { Focus, Resolution }
 import ./slope { metre }
@@ -8,6 +9,19 @@ import ./track { Track }
 
 pub data Run { track: Track, verdict: Verdict }
 pub data Race { planner: Run, aimer: Run }
+
+// Returns the skier at a checkpoint that he has a split for.
+pub fn Run.at_checkpoint(self, course: Course, number: Size) -> Skier {
+  level = course.gates.get(number)?.y else course.slope.length
+  @track.at_level(level) else panic("a split is taken where the track crosses its checkpoint")
+}
+
+// Returns how many hundredths the aimer is behind at a checkpoint, if both have a time there.
+pub fn Race.gap(self, number: Size) -> Int? {
+  simple = try @aimer.verdict.splits.get(number)
+  quick = try @planner.verdict.splits.get(number)
+  simple - quick
+}
 
 // The resolution of the usual sweeps. It leaves room for the finest wide one.
 pub type Effort = Int where 2 <= it <= 40

@@ -1,6 +1,6 @@
 // A skier's way down the hill. Only the physics can make one, whoever does the steering.
 import ./course { Course }
-import ./physics { Descent, Halt, Skier }
+import ./physics { Descent, Halt, Skier, Turn }
 import ./slope { Distance, metre }
 
 // One step down the map. `gate` is the position of the next gate, or one past the last.
@@ -65,4 +65,9 @@ pub fn Track.at_level(self, y: Distance) -> Skier? {
   }
 
   @points.first_where(point => point.y == y)
+}
+
+// The turn of each step, from one point to the next.
+pub fn Track.turns(self) -> List<Turn> {
+  List.filled_by(@points.size - 1, i => physics.turn_between(@points[i], @points[i + 1]))
 }
