@@ -1,21 +1,23 @@
-// gateline COURSE [--carve METRES] [--skid PERCENT]
+// gateline COURSE [-o FILE] [--carve METRES] [--skid PERCENT]
 import cli
 import io
 import system
 import ./course { Course }
 import ./course_file
+import ./picture
 import ./race
 import ./report
 
 // Finds a quick line through a slalom course, and races it against a skier who aims at each gate.
 data Options {
   course: cli.File,  // the slope, the gates and the skis
+  out: cli.File?,    // where to save the animation, in place of race.svg
   carve: Text?,      // the radius of the tightest carved turn, in place of the course's
   skid: Text?,       // the speed lost for each degree of skid, in place of the course's
 }
 
 Options is cli.Cli {
-  course as "COURSE", carve as "--carve METRES", skid as "--skid PERCENT"
+  course as "COURSE", out as "-o --out FILE", carve as "--carve METRES", skid as "--skid PERCENT"
 }
 
 type Failure = bad_input(Text) | write_failed(Text)
@@ -39,7 +41,20 @@ fn read_course(options: Options) -> Course {
 // Returns whether a line was found.
 fn run(options: Options) -> Bool {
   course = read_course(options)
+  out: Path = if options.out is some(file) { file.path() } else { "race.svg" }
+  is_input = io.is_same_file(out, options.course.path()) catch e {
+    fail Failure.write_failed("{e}")
+  }
+
+  if is_input {
+    fail Failure.bad_input("the picture would replace the course")
+  }
+
   runs = race.hold(course)
+  io.save_or_print(out, add => add(picture.draw(course, runs))) catch e {
+    fail Failure.write_failed("the picture wasn't saved: {e}")
+  }
+
   io.with_stdout(add => add(report.write(course, runs))) catch e {
     fail Failure.write_failed("the results are incomplete: {e}")
   }

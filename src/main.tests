@@ -1,5 +1,5 @@
 // These tests run the real main on a simulated machine.
-import server/scenarios { CommandResult, run_command }
+import server/scenarios { CommandResult, read_file, run_command }
 
 const short = """
   name Short
@@ -38,6 +38,25 @@ test "both runs are timed" with scenarios {
   })
 }
 
+test "the picture is saved as race.svg, or where the coach asks" with scenarios {
+  with_course(short, () => {
+    expect run_command("course -o short.svg").exit_code == 0
+    expect read_file("short.svg") is some(svg) and svg.contains("The planner wins by 0.44 s.")
+    expect read_file("race.svg") is none
+    expect run_command("course").exit_code == 0
+    expect read_file("race.svg") == read_file("short.svg")
+  })
+}
+
+test "the picture never replaces the course, and a failed save exits with 3" with scenarios {
+  with_course(short, () => {
+    expect run_command("course -o ./course")
+      == CommandResult { exit_code: 2, stderr: "gateline: the picture would replace the course\n" }
+    expect read_file("course") == short
+    expect run_command("course -o nowhere/race.svg").exit_code == 3
+  })
+}
+
 test "options take the place of the course's skis" with scenarios {
   with_course(short.replace("carve 8", "carve 30").replace("skid 0.6", "skid 2"), () => {
     expect run_command("course --carve 8 --skid 0.6") == CommandResult { stdout: short_results }
@@ -56,6 +75,7 @@ test "if no line is found, the miss is named and the exit code is 1" with scenar
     expect result.exit_code == 1
     expect result.stdout.contains("The planner missed gate 2: wrong side of the pole.\n")
     expect result.stdout.ends_with("No line through this course was found.\n")
+    expect read_file("race.svg") is not none
   })
 }
 

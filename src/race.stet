@@ -10,10 +10,10 @@ import ./track { Track }
 pub data Run { track: Track, verdict: Verdict }
 pub data Race { planner: Run, aimer: Run }
 
-// Returns the skier at a checkpoint that he has a split for.
+// Returns the skier at a checkpoint that he got down to.
 pub fn Run.at_checkpoint(self, course: Course, number: Size) -> Skier {
   level = course.gates.get(number)?.y else course.slope.length
-  @track.at_level(level) else panic("a split is taken where the track crosses its checkpoint")
+  @track.at_level(level) else panic("the referee saw him at this checkpoint")
 }
 
 // Returns how many hundredths the aimer is behind at a checkpoint, if both have a time there.
