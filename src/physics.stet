@@ -3,7 +3,7 @@
 import ./course { Course, Skis }
 import ./slope { Distance, in_metres, metre }
 
-const gravity = 9.81
+pub const gravity = 9.81
 const snow_friction = 0.06
 const air_drag = 0.005  // Per metre. It's that of a 50 kg skier who stands fairly upright.
 const push_off = 2_000_000

@@ -1,16 +1,20 @@
 // Lays out the SVG. The units here are pixels, except inside a view of the slope.
 import markup
 import ./course { Course }
+import ./figure
 import ./race { Race, Run }
 import ./relief
 import ./report
 import ./scenery
 import ./slope { in_metres }
-import ./svg { number }
+import ./svg { Point, number }
+import ./timeline { Timeline }
+import ./track { Track }
 
-table Role | color: Str {
-  planner  | "#0a9a84"
-  aimer    | "#f2740d"
+// `left` is where the skier's camera is on the page.
+table Role | color: Literal | left: Int | title: Str | habit: Str {
+  planner  | "#0a9a84"      | 480       | "Planner"  | "looks down the whole course"
+  aimer    | "#f2740d"      | 836       | "Aimer"    | "points straight at each gate"
 }
 
 fn Role.run(self, race: Race) -> read Run {
@@ -28,7 +32,15 @@ const map_width = 220.0
 const map_top = 128.0
 const map_height = 624.0
 
+const camera_width = 340
+const camera_scale = 22.0  // pixels to a metre
+
+// What all the views show.
+data Scene { course: read Course, race: read Race, timeline: Timeline }
+
 pub fn draw(course: Course, race: Race) -> Text {
+  timeline = Timeline { end: max(race.planner.track.end().time, race.aimer.track.end().time) }
+  scene = Scene { course, race, timeline }
   page: Html = """
     <svg xmlns="http://www.w3.org/2000/svg" viewBox="0 0 1200 800" font-family="Helvetica, Arial, sans-serif" fill="#f2f4f7">
     <title>{course.name}</title>
@@ -36,55 +48,106 @@ pub fn draw(course: Course, race: Race) -> Text {
     <defs>
     <g id="ground">{relief.draw(course.slope)}</g>
     <g id="gates">{scenery.course_markers(course)}</g>
-    {back_to_front.map(role => track_shape(role, race))}
+    {back_to_front.map(role => scene.shapes(role))}
+    <clipPath id="camera"><rect width="{camera_width}" height="692" rx="10"/></clipPath>
     </defs>
     <rect width="1200" height="800" fill="#101c2c"/>
     <text x="24" y="40" font-size="24" font-weight="700">{course.name}</text>
     <text x="24" y="64" font-size="14" fill="#a9b8cc">{report.describe_course(course)}</text>
     <rect x="24" y="84" width="440" height="692" rx="10" fill="#1b2b41"/>
-    {overview(course, race)}
+    {scene.overview()}
+    {Role.all.map(role => scene.camera(role))}
     </svg>
     """
   page.xml() + "\n"
 }
 
-// Each view gives the track a width of its own.
-fn track_shape(role: Role, race: Race) -> Html {
-  "<path id=\"{role}-track\" d=\"{scenery.track_path(role.run(race).track)}\" fill=\"none\"/>"
+// The shapes of one run that several views use. Each view gives the track a width of its own.
+fn Scene.shapes(self, role: Role) -> Html {
+  track = role.run(@race).track
+  """
+    <path id="{role}-track" d="{scenery.track_path(track)}" fill="none"/>
+    <g id="{role}-skids" opacity=".25" stroke-linecap="round">{scenery.skid_marks(@course, track)}</g>
+    <clipPath id="{role}-covered">{@timeline.ground_covered(track, in_metres(@course.slope.width))}</clipPath>
+    <g id="{role}-figure" color="{role.color}">{figure.draw(@course, track, @timeline)}</g>
+    """
 }
 
 // Pixels to a metre.
-fn map_scale(course: Course) -> F64 {
-  min(map_width / in_metres(course.slope.width), map_height / in_metres(course.slope.length))
+fn Scene.map_scale(self) -> F64 {
+  min(map_width / in_metres(@course.slope.width), map_height / in_metres(@course.slope.length))
 }
 
-// The whole slope, with both lines.
-fn overview(course: Course, race: Race) -> Html {
-  scale = map_scale(course)
-  left = 36.0 + (map_width - scale * in_metres(course.slope.width)) / 2.0
+// The whole slope, with a dot for each skier.
+fn Scene.overview(self) -> Html {
+  scale = @map_scale()
+  left = 36.0 + (map_width - scale * in_metres(@course.slope.width)) / 2.0
   """
     <g transform="translate({number(left)} {map_top}) scale({number(scale, 6)})">
     <use href="#ground"/>
-    {back_to_front.map(role => line_on_map(course, race, role))}
+    {back_to_front.map(role => @tracks(role, 2.0 / scale, 0.0))}
     <use href="#gates"/>
+    {back_to_front.map(role => @miss_marker(role, 16.0 / scale))}
+    {back_to_front.map(role => @dot(role, 5.0 / scale))}
     </g>
     """
 }
 
-fn line_on_map(course: Course, race: Race, role: Role) -> Html {
-  pixel = 1.0 / map_scale(course)
-  run = role.run(race)
-  miss: Html = if scenery.scene_of_miss(course, run) is some(skier) {
-    scenery.cross(skier, 16.0 * pixel)
-  } else {
-    ""
-  }
-
+// What a skier has left behind him so far. A pale line down the middle splits it into two skis'.
+fn Scene.tracks(self, role: Role, width: F64, between_skis: F64) -> Html {
   """
-    <g stroke="{role.color}">
-    <g opacity=".25" stroke-linecap="round">{scenery.skid_marks(course, run.track)}</g>
-    <use href="#{role}-track" stroke-width="{number(2.0 * pixel, 4)}"/>
+    <g stroke="{role.color}" clip-path="url(#{role}-covered)">
+    <use href="#{role}-skids"/>
+    <use href="#{role}-track" stroke-width="{number(width, 4)}"/>
+    <use href="#{role}-track" stroke-width="{between_skis}" stroke="#eef4fa"/>
     </g>
-    {miss}
     """
+}
+
+fn Scene.miss_marker(self, role: Role, size: F64) -> Html {
+  skier = scenery.scene_of_miss(@course, role.run(@race)) else return ""
+  @timeline.shown(skier.time, none, scenery.cross(skier, size))
+}
+
+fn Scene.dot(self, role: Role, radius: F64) -> Html {
+  track = role.run(@race).track
+  circle: Html = """
+    <circle r="{number(radius, 4)}" fill="{role.color}" stroke="#fff" stroke-width="{number(radius / 3.0, 4)}"/>
+    """
+  @timeline.moved(track, track.points.map(skier => scenery.place(skier)), circle)
+}
+
+// A close view that follows one skier, whose rival shows faintly.
+fn Scene.camera(self, role: Role) -> Html {
+  rival: Role = if role == :planner { :aimer } else { :planner }
+  view: Html = """
+    <use href="#ground"/>
+    <g opacity=".45">{@tracks(rival, 0.12, 0.0)}</g>
+    {@tracks(role, 0.38, 0.2)}
+    <use href="#gates"/>
+    {@miss_marker(role, 2.0)}
+    <use href="#{rival}-figure" opacity=".4"/>
+    <use href="#{role}-figure"/>
+    """
+  track = role.run(@race).track
+  """
+    <g transform="translate({role.left} 84)" clip-path="url(#camera)">
+    <rect width="{camera_width}" height="692" fill="#c3d3e3"/>
+    <g transform="translate({camera_width / 2} 400) scale({camera_scale})">{@timeline.moved(track, panning(track), view)}</g>
+    <rect width="{camera_width}" height="40" fill="{role.color}"/>
+    <text x="14" y="26" font-size="14" fill="#fff"><tspan font-size="18" font-weight="700">{role.title}</tspan> {role.habit}</text>
+    </g>
+    """
+}
+
+// How the slope shifts under a camera. It follows the skier's mean position across the hill, so
+// that he's seen to swing from side to side, but it never lets him out of view.
+fn panning(track: Track) -> List<Point> {
+  (steps_each_way, max_offset) = (12, 4.0)
+  places = track.points.map(skier => scenery.place(skier))
+  List.filled_by(places.size, i => {
+    nearby = places[max(i - steps_each_way, 0)..min(i + steps_each_way + 1, places.size)]
+    mean = nearby.sum(place => place.x) / F64(nearby.size)
+    Point { x: -mean.clamp(places[i].x - max_offset, places[i].x + max_offset), y: -places[i].y }
+  })
 }

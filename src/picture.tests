@@ -18,3 +18,12 @@ test "a course's name can't become markup" {
   picture = picture_of(Course { ..even_course(10, 3.0), name: "<script>A & B\u{1}" })
   expect picture.contains("&lt;script&gt;A &amp; B\u{fffd}") and not picture.contains("<script")
 }
+
+test "a camera keeps its skier in view on a long traverse" {
+  traverse = track.ski(even_course(12, 9.0), (number, _, _) => if number < 6 { 980_000 } else { 0 })
+  for i, shift in panning(traverse) {
+    place = scenery.place(traverse.points[i])
+    expect (place.x + shift.x).abs() * camera_scale < F64(camera_width) / 2.0 - 50.0
+    expect place.y + shift.y == 0.0
+  }
+}

@@ -69,11 +69,7 @@ pub fn skid_marks(course: Course, track: Track) -> List<Html> {
 // Where a run went wrong: level with the gate that it missed, or else where it halted.
 pub fn scene_of_miss(course: Course, run: Run) -> Skier? {
   :missed(miss) = run.verdict.outcome else return none
-  if miss.fault is :halted(_) {
-    run.track.points.last()
-  } else {
-    run.at_checkpoint(course, miss.gate)
-  }
+  if miss.fault is :halted(_) { run.track.end() } else { run.at_checkpoint(course, miss.gate) }
 }
 
 // A ringed cross, which is `size` across.

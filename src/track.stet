@@ -71,3 +71,5 @@ pub fn Track.at_level(self, y: Distance) -> Skier? {
 pub fn Track.turns(self) -> List<Turn> {
   List.filled_by(@points.size - 1, i => physics.turn_between(@points[i], @points[i + 1]))
 }
+
+pub fn Track.end(self) -> Skier { @points[@points.size - 1] }
