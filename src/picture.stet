@@ -2,27 +2,16 @@
 import markup
 import ./course { Course }
 import ./figure
-import ./race { Race, Run }
+import ./race { Race }
 import ./relief
 import ./report
+import ./role { Role }
 import ./scenery
+import ./scoreboard
 import ./slope { in_metres }
 import ./svg { Point, number }
 import ./timeline { Timeline }
 import ./track { Track }
-
-// `left` is where the skier's camera is on the page.
-table Role | color: Literal | left: Int | title: Str | habit: Str {
-  planner  | "#0a9a84"      | 480       | "Planner"  | "looks down the whole course"
-  aimer    | "#f2740d"      | 836       | "Aimer"    | "points straight at each gate"
-}
-
-fn Role.run(self, race: Race) -> read Run {
-  match self {
-    :planner => race.planner
-    :aimer => race.aimer
-  }
-}
 
 // The aimer is drawn first, so that the planner is on top.
 const back_to_front: [Role; 2] = [:aimer, :planner]
@@ -56,6 +45,7 @@ pub fn draw(course: Course, race: Race) -> Text {
     <text x="24" y="64" font-size="14" fill="#a9b8cc">{report.describe_course(course)}</text>
     <rect x="24" y="84" width="440" height="692" rx="10" fill="#1b2b41"/>
     {scene.overview()}
+    <g transform="translate(272 {map_top})">{scoreboard.gap_chart(course, race, timeline)}</g>
     {Role.all.map(role => scene.camera(role))}
     </svg>
     """
@@ -131,11 +121,12 @@ fn Scene.camera(self, role: Role) -> Html {
     """
   track = role.run(@race).track
   """
-    <g transform="translate({role.left} 84)" clip-path="url(#camera)">
+    <g transform="translate({480 + Int(role) * (camera_width + 16)} 84)" clip-path="url(#camera)">
     <rect width="{camera_width}" height="692" fill="#c3d3e3"/>
-    <g transform="translate({camera_width / 2} 400) scale({camera_scale})">{@timeline.moved(track, panning(track), view)}</g>
+    <g transform="translate({camera_width / 2} 370) scale({camera_scale})">{@timeline.moved(track, panning(track), view)}</g>
     <rect width="{camera_width}" height="40" fill="{role.color}"/>
     <text x="14" y="26" font-size="14" fill="#fff"><tspan font-size="18" font-weight="700">{role.title}</tspan> {role.habit}</text>
+    <g transform="translate(0 626)">{scoreboard.ticker(@course, @race, role, @timeline, camera_width)}</g>
     </g>
     """
 }

@@ -1,6 +1,7 @@
 // The results in words: a table of times, and how each run ended.
 import printf
 import ./course { Course }
+import ./physics { Skier }
 import ./race { Race, Run }
 import ./referee { Miss }
 import ./timing { as_gap, in_seconds }
@@ -15,7 +16,7 @@ pub fn write(course: Course, race: Race) -> Text {
   ]
 
   for number in 0..=course.gates.size {
-    label = if number < course.gates.size { "Gate {number + 1}" } else { "Finish" }
+    label = checkpoint_name(course, number)
     gap = race.gap(number).map(behind => as_gap(behind)) else ""
     times = "{cells(course, race.planner, number)}{cells(course, race.aimer, number)}"
     lines.push("{label.pad_end(9)}{times} {gap.pad_start(8)}".trim_end())
@@ -35,6 +36,12 @@ pub fn describe_course(course: Course) -> Text {
   "{gates}. The skis carve down to {radius} m, and a degree of skid wastes {waste}% of the speed."
 }
 
+pub fn checkpoint_name(course: Course, number: Size) -> Text {
+  if number < course.gates.size { "Gate {number + 1}" } else { "Finish" }
+}
+
+pub fn kilometres_an_hour(skier: Skier) -> Text { (skier.metres_a_second() * 3.6).to_fixed(0) }
+
 fn columns(section: Str, time: Str, speed: Str) -> Text {
   " {section.pad_start(10)} {time.pad_start(7)} {speed.pad_start(5)}"
 }
@@ -48,7 +55,7 @@ fn cells(course: Course, run: Run, number: Size) -> Text {
   columns(
     in_seconds(run.verdict.sections[number]),
     in_seconds(run.verdict.splits[number]),
-    (skier.metres_a_second() * 3.6).to_fixed(0),
+    kilometres_an_hour(skier),
   )
 }
 
