@@ -63,9 +63,10 @@ fn Scene.shapes(self, role: Role) -> Html {
     """
 }
 
-// Pixels to a metre.
+// Pixels to a metre. Any larger, and the start hut would stick out of the map's panel.
 fn Scene.map_scale(self) -> F64 {
-  min(map_width / in_metres(@course.slope.width), map_height / in_metres(@course.slope.length))
+  (width, length) = (in_metres(@course.slope.width), in_metres(@course.slope.length))
+  min(min(map_width / width, map_height / length), 10.0)
 }
 
 // The whole slope, with a dot for each skier.
