@@ -1,3 +1,4 @@
+import ./course_file
 import ./samples { even_course, gate }
 
 fn picture_of(course: Course) -> Text { draw(course, race.hold(course, 8)) }
@@ -26,4 +27,36 @@ test "a camera keeps its skier in view on a long traverse" {
     expect (place.x + shift.x).abs() * camera_scale < F64(camera_width) / 2.0 - 50.0
     expect place.y + shift.y == 0.0
   }
+}
+
+type Extreme = low | middle | high
+
+fn Extreme.pick<T: Copy>(self, choices: [T; 3]) -> T { choices[Int(self)] }
+
+// Cliffs and walls, poles at the edge and a millimetre apart, and the oddest skis that are allowed.
+test "any course that's accepted is raced, reported and drawn" (
+  sizes: [Extreme; 5],
+  heights: [Extreme; 6],
+  poles: [(Extreme, Extreme, Bool); 3],
+) {
+  width = sizes[0].pick([1.0, 12.0, 10_000.0])
+  length = sizes[1].pick([3.0, 4.001, 9.0])
+  var text = "slope {width} {length}\nstart {sizes[2].pick([0.0, width / 2.0, width])}\n"
+  text += "carve {sizes[3].pick([1, 10, 1000])}\nskid {sizes[4].pick([0.001, 0.5, 100.0])}\n"
+  for row, pair in heights.chunks(2).list() {
+    usual = F64(2 - row) * 1.5
+    text += "heights {pair.map(height => "{height.pick([-10_000.0, usual, 10_000.0])}").join(" ")}\n"
+  }
+
+  var y = 0.0
+  for (across, down, is_left) in poles {
+    y += down.pick([0.001, 0.4, 0.999])
+    text += "gate {across.pick([0.5, width / 2.0, width - 0.5])} {y} "
+    text += if is_left { "left\n" } else { "right\n" }
+  }
+
+  course = course_file.parse(text)
+  runs = race.hold(course, 4)
+  output = report.write(course, runs) + draw(course, runs).replace("indefinite", "")
+  expect not output.contains("NaN") and not output.contains("inf")
 }

@@ -21,3 +21,16 @@ test "a track ends where the skier halts" {
   expect flat.halt == :stopped and flat.points.size == 4  // The push-off carries him 3.3 m.
   expect ski(even_course(50, 40.0), (_, _, _) => 800_000).halt == :left_slope
 }
+
+test "however he steers, a skier is never faster than a free fall from the start" (
+  wishes: [physics.Heading; 12],
+  bumps: [u8; 9],
+) {
+  even = even_course(12, 6.0)
+  heights = List.filled_by(9, i => F64(2 - i / 3) * 4.0 + F64(bumps[i]) / 100.0)
+  ground = slope.Slope { ..even.slope, columns: 3, rows: 3, heights }
+  for skier in ski(Course { ..even, slope: ground }, (number, _, _) => wishes[number]).points {
+    drop = ground.height(even.start, 0) - ground.height(skier.x, skier.y)
+    expect skier.metres_a_second().powi(2) <= 2.0 * 2.0 + 2.0 * 9.81 * drop
+  }
+}
