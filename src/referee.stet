@@ -18,6 +18,7 @@ pub type Verdict {
 }
   claim @sections.size == @splits.size
   claim if @outcome is :finished(time) { @sections.sum() == time }
+  claim every i in 0..@splits.size { @sections[..i + 1].sum() == @splits[i] }
 
 fn verdict(outcome: Outcome, take splits: List<Hundredths>) -> Verdict {
   proved require if outcome is :finished(time) { splits.last() == time }
@@ -37,12 +38,15 @@ spec fn passes(track: Track, gate: Gate) -> Bool {
   any skier in track.points { is_through(skier, gate) }
 }
 
+spec fn is_timed_at(track: Track, y: Int, time: Int) -> Bool {
+  any skier in track.points { skier.y == y and time == skier.time / 10_000 }
+}
+
 pub fn judge(course: Course, track: Track) -> Verdict {
   // A run is timed only if it passes every gate, and its time is the clock's at the finish.
   claim if result.outcome is :finished(time) {
-    (every gate in course.gates { passes(track, gate) }) and any skier in track.points {
-      skier.y == course.slope.length and time == skier.time / 10_000
-    }
+    (every gate in course.gates { passes(track, gate) })
+      and is_timed_at(track, course.slope.length, time)
   }
 
   // The miss that's named is real, and is the first.
@@ -54,6 +58,16 @@ pub fn judge(course: Course, track: Track) -> Verdict {
       } else {
         every skier in track.points { skier.y != course.slope.length }
       }
+  }
+
+  // Each gate that was passed has a split, which is the clock's reading there.
+  claim result.splits.size == match result.outcome {
+    :finished(_) => course.gates.size + 1
+    :missed(miss) => miss.gate
+  }
+
+  claim every i in 0..min(result.splits.size, course.gates.size) {
+    is_timed_at(track, course.gates[i].y, result.splits[i])
   }
 
   var splits = List<Hundredths>()
