@@ -34,6 +34,9 @@ const wide_sweeps = [(3 * metre, 1), (metre, 2), (5 * metre, 3)]
 const close_spreads = [2000, 1200, 800, 400, 200, 100, 50]
 
 pub fn hold(course: Course, effort: Effort = 32) -> Race {
+  claim result.planner.track.points[0] == physics.at_start(course)
+  claim result.aimer.track.points[0] == physics.at_start(course)
+
   // The referee judges both runs, each by its own track.
   claim is_judged(course, result.planner) and is_judged(course, result.aimer)
 
@@ -43,12 +46,16 @@ pub fn hold(course: Course, effort: Effort = 32) -> Race {
   simple = judged(course, aimer.ski(course))
   var best = simple
   for (spread, fineness) in wide_sweeps {
+    invariant best.track.points[0] == physics.at_start(course)
+
     found = attempt(course, search.around_gates(course, spread), effort * fineness)
     best = better_of(best, found)
     if found.verdict.outcome is :finished(_) { break }
   }
 
   for spread in close_spreads {
+    invariant best.track.points[0] == physics.at_start(course)
+
     if best.verdict.outcome is :missed(_) { break }
     best = better_of(best, attempt(course, search.around_track(best.track, spread), effort))
   }

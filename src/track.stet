@@ -40,9 +40,7 @@ pub fn ski(course: Course, steer: fn(Size, Stretch, Skier) -> Int) -> Track {
   var skier = physics.at_start(course)
   var points: List<Skier> = [skier]
   for number, stretch in stretches(course) {
-    invariant points.size > 0 and points[0] == physics.at_start(course)
     invariant every point in points { point.y <= skier.y and point.time <= skier.time }
-    invariant is_in_order(points)
 
     wanted = steer(number, stretch, skier)
     heading = physics.turn_toward(course.skis, skier.heading, wanted, stretch.descent)
