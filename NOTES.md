@@ -14,3 +14,16 @@
 5. The race is fair: both skiers have the same start, snow and skis, and the same referee.
 6. The searched line is never slower than the skier who aims at each gate.
 7. The picture shows the runs that were timed.
+
+## Other rules
+- A skier within 20 cm of a pole, on either side, has straddled it, and that's a miss.
+- The aimer aims half a metre beside each pole, so a gate needs that much slope on its open side. He turns as hard as he can until he points there, and goes straight down after the last gate.
+- A skier who misses a gate skis on in the picture, but gets no more times. One who runs out of speed or leaves the slope misses the next gate, or the finish.
+- If no line is found, the table and the picture still show the attempt that got furthest.
+- Both skiers push off at 2 m/s, straight down the map. They never pole, skate or leave the snow, and never head more than about 78 degrees from straight down the map.
+- Snow friction is 0.06 of the load, which a turn adds to, so even a carved turn is slightly slower than going straight. Air drag is that of a 50 kg skier.
+- A turn's radius is measured on the map, and heights between the grid's points are blended in straight lines.
+- The clock drops what's below a hundredth. A section's time is the difference between two readings, and the gap is the aimer's reading less the planner's.
+- Numbers in a course are rounded to three places. Heights are from -10000 to 10000 m.
+- The picture replaces a file of the same name, unless that's the course itself.
+- The animation loops at real speed, and a viewer that can't animate shows the end of the race. With 20 gates or more, the gap chart has a row for every few gates.
