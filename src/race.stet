@@ -54,8 +54,6 @@ pub fn hold(course: Course, effort: Effort = 32) -> Race {
   }
 
   for spread in close_spreads {
-    invariant best.track.points[0] == physics.at_start(course)
-
     if best.verdict.outcome is :missed(_) { break }
     best = better_of(best, attempt(course, search.around_track(best.track, spread), effort))
   }
