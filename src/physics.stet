@@ -130,6 +130,15 @@ fn glide(course: Course, skier: Skier, turn: Turn, x: Distance) -> Glide {
 pub type Halt = stopped | left_slope
 pub type Step = moved(Skier) | halted(Halt)
 
+// Whether one step on this course's snow and skis can take a skier from `before` to `after`.
+pub spec fn is_step(course: Course, before: Skier, after: Skier) -> Bool {
+  descent = after.y - before.y
+  1 <= descent <= metre
+    and (after.heading - before.heading).abs() <= turning_limit(course.skis, descent)
+    and step(course, before, after.heading, descent) is :moved(next)
+    and next == after
+}
+
 // Moves a skier `descent` down the map, along the arc that ends with `heading`.
 pub fn step(course: Course, skier: Skier, heading: Heading, descent: Descent) -> Step {
   require (heading - skier.heading).abs() <= turning_limit(course.skis, descent)

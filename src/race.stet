@@ -34,8 +34,12 @@ const wide_sweeps = [(3 * metre, 1), (metre, 2), (5 * metre, 3)]
 const close_spreads = [2000, 1200, 800, 400, 200, 100, 50]
 
 pub fn hold(course: Course, effort: Effort = 32) -> Race {
-  claim result.planner.track.points[0] == physics.at_start(course)
-  claim result.aimer.track.points[0] == physics.at_start(course)
+  // Both runs are skied from the course's start, on its snow and its skis.
+  claim track.is_skied_on(course, result.planner.track.points)
+  claim track.is_skied_on(course, result.aimer.track.points)
+
+  // The simple skier's run is the one that his own steering gives.
+  claim result.aimer.track == aimer.ski(course)
 
   // The referee judges both runs, each by its own track.
   claim is_judged(course, result.planner) and is_judged(course, result.aimer)
@@ -46,7 +50,7 @@ pub fn hold(course: Course, effort: Effort = 32) -> Race {
   simple = judged(course, aimer.ski(course))
   var best = simple
   for (spread, fineness) in wide_sweeps {
-    invariant best.track.points[0] == physics.at_start(course)
+    invariant track.is_skied_on(course, best.track.points)
 
     found = attempt(course, search.around_gates(course, spread), effort * fineness)
     best = better_of(best, found)

@@ -32,15 +32,23 @@ pub spec fn is_in_order(points: [Skier]) -> Bool {
   }
 }
 
+// The points begin at the course's start, and each is one step of its physics from the one before.
+pub spec fn is_skied_on(course: Course, points: [Skier]) -> Bool {
+  points.size > 0
+    and points[0] == physics.at_start(course)
+    and every i in 1..points.size { physics.is_step(course, points[i - 1], points[i]) }
+}
+
 // Skis from the start. Before each step, `steer` is given the step's number and says which heading
 // it wants. The skier turns toward that as far as the skis allow.
 pub fn ski(course: Course, steer: fn(Size, Stretch, Skier) -> Int) -> Track {
-  claim result.points[0] == physics.at_start(course)
+  claim is_skied_on(course, result.points)
 
   var skier = physics.at_start(course)
   var points: List<Skier> = [skier]
   for number, stretch in stretches(course) {
     invariant every point in points { point.y <= skier.y and point.time <= skier.time }
+    invariant is_skied_on(course, points) and points.last() == skier
 
     wanted = steer(number, stretch, skier)
     heading = physics.turn_toward(course.skis, skier.heading, wanted, stretch.descent)
