@@ -1,7 +1,7 @@
 // How a skier moves. A run is a chain of steps, each a circular arc to a level a little further
 // down the map.
 import ./course { Course, Skis }
-import ./slope { Distance, in_metres, metre }
+import ./slope { Distance, Slope, in_metres, metre }
 
 pub const gravity = 9.81
 const snow_friction = 0.06
@@ -109,8 +109,9 @@ fn after_skidding(skis: Skis, turn: Turn, speed: Speed) -> Speed {
 // What a step would do on skis that could carve any turn. The speed is 0 if the skier stops.
 data Glide { speed: Speed, metres: F64 }
 
-fn glide(course: Course, skier: Skier, turn: Turn, x: Distance) -> Glide {
-  drop = course.slope.height(skier.x, skier.y) - course.slope.height(x, skier.y + turn.descent)
+// This isn't given the skis, so that it can't charge for a skid.
+fn glide(slope: Slope, skier: Skier, turn: Turn, x: Distance) -> Glide {
+  drop = slope.height(skier.x, skier.y) - slope.height(x, skier.y + turn.descent)
   on_map = turn.length()
   metres = (on_map * on_map + drop * drop).sqrt()
   squared = skier.metres_a_second() * skier.metres_a_second()
@@ -135,8 +136,20 @@ pub spec fn is_step(course: Course, before: Skier, after: Skier) -> Bool {
   descent = after.y - before.y
   1 <= descent <= metre
     and (after.heading - before.heading).abs() <= turning_limit(course.skis, descent)
-    and step(course, before, after.heading, descent) is :moved(next)
-    and next == after
+    and step(course, before, after.heading, descent) returns _
+    and step(course, before, after.heading, descent) == :moved(after)
+}
+
+// A turn that's too tight ends slower than the same turn would if it were carved, and any other
+// loses nothing to skidding.
+pub spec fn is_charged_fairly(course: Course, before: Skier, after: Skier) -> Bool {
+  turn = Turn { from: before.heading, to: after.heading, descent: after.y - before.y }
+  carved = glide(course.slope, before, turn, after.x).speed
+  if is_tighter_than(turn, course.skis.carving_radius) {
+    after.speed < carved
+  } else {
+    after.speed == carved
+  }
 }
 
 // Moves a skier `descent` down the map, along the arc that ends with `heading`.
@@ -147,26 +160,32 @@ pub fn step(course: Course, skier: Skier, heading: Heading, descent: Descent) ->
     next.y == skier.y + descent and next.heading == heading and next.time >= skier.time
   }
 
-  // A turn that's too tight ends slower than the same turn would if it were carved.
-  claim if result is :moved(next) {
-    turn = Turn { from: skier.heading, to: heading, descent }
-    carved = glide(course, skier, turn, next.x).speed
-    if is_tighter_than(turn, course.skis.carving_radius) {
-      next.speed < carved
-    } else {
-      next.speed == carved
-    }
-  }
+  claim if result is :moved(next) { is_charged_fairly(course, skier, next) }
 
   turn = Turn { from: skier.heading, to: heading, descent }
   x = skier.x + turn.drift()
   if x < 0 or x > course.slope.width { return :halted(:left_slope) }
 
-  carved = glide(course, skier, turn, x)
+  carved = glide(course.slope, skier, turn, x)
   speed = after_skidding(course.skis, turn, carved.speed)
   if speed == 0 { return :halted(:stopped) }
 
   seconds = 2.0 * carved.metres / (F64(skier.speed + speed) / 1e6)
   taken = (seconds * 1e6).round().to_int(low: 0) else panic("a skier who moves arrives")
   :moved(Skier { x, y: skier.y + descent, heading, speed, time: skier.time + taken })
+}
+
+// Skidding never pays: no skis leave a turn faster than a pair that can carve it.
+pub proof fn carving_is_fastest(course: Course, carvers: Skis, skier: Skier, turn: Turn) {
+  require turn.from == skier.heading, not is_tighter_than(turn, carvers.carving_radius)
+  require (turn.to - turn.from).abs() <= turning_limit(course.skis, turn.descent)
+
+  claim if step(course, skier, turn.to, turn.descent) returns own
+      and own is :moved(next)
+      and step(Course { ..course, skis: carvers }, skier, turn.to, turn.descent) returns other {
+    other is :moved(carved)
+      and carved.x == next.x
+      and carved.speed >= next.speed
+      and (carved.speed > next.speed) == is_tighter_than(turn, course.skis.carving_radius)
+  }
 }

@@ -38,6 +38,11 @@ pub fn hold(course: Course, effort: Effort = 32) -> Race {
   claim track.is_skied_on(course, result.planner.track.points)
   claim track.is_skied_on(course, result.aimer.track.points)
 
+  // On both, every turn that's tighter than the carving limit costs speed, and no other is
+  // charged for a skid.
+  claim pays_for_skids(course, result.planner.track.points)
+  claim pays_for_skids(course, result.aimer.track.points)
+
   // The simple skier's run is the one that his own steering gives.
   claim result.aimer.track == aimer.ski(course)
 
@@ -63,6 +68,10 @@ pub fn hold(course: Course, effort: Effort = 32) -> Race {
   }
 
   Race { planner: best, aimer: simple }
+}
+
+spec fn pays_for_skids(course: Course, points: [Skier]) -> Bool {
+  every i in 1..points.size { physics.is_charged_fairly(course, points[i - 1], points[i]) }
 }
 
 spec fn is_judged(course: Course, run: Run) -> Bool {
