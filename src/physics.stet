@@ -140,6 +140,13 @@ pub spec fn is_step(course: Course, before: Skier, after: Skier) -> Bool {
     and step(course, before, after.heading, descent) == :moved(after)
 }
 
+// Whether a turn that these skis can make would halt the skier on this course, for this reason.
+pub spec fn is_halt(course: Course, skier: Skier, turn: Turn, halt: Halt) -> Bool {
+  (turn.to - skier.heading).abs() <= turning_limit(course.skis, turn.descent)
+    and step(course, skier, turn.to, turn.descent) returns _
+    and step(course, skier, turn.to, turn.descent) == :halted(halt)
+}
+
 // A turn that's too tight ends slower than the same turn would if it were carved, and any other
 // loses nothing to skidding.
 pub spec fn is_charged_fairly(course: Course, before: Skier, after: Skier) -> Bool {

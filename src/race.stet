@@ -35,8 +35,8 @@ const close_spreads = [2000, 1200, 800, 400, 200, 100, 50]
 
 pub fn hold(course: Course, effort: Effort = 32) -> Race {
   // Both runs are skied from the course's start, on its snow and its skis.
-  claim track.is_skied_on(course, result.planner.track.points)
-  claim track.is_skied_on(course, result.aimer.track.points)
+  claim track.is_skied_on(course, result.planner.track)
+  claim track.is_skied_on(course, result.aimer.track)
 
   // On both, every turn that's tighter than the carving limit costs speed, and no other is
   // charged for a skid.
@@ -55,7 +55,7 @@ pub fn hold(course: Course, effort: Effort = 32) -> Race {
   simple = judged(course, aimer.ski(course))
   var best = simple
   for (spread, fineness) in wide_sweeps {
-    invariant track.is_skied_on(course, best.track.points)
+    invariant track.is_skied_on(course, best.track)
 
     found = attempt(course, search.around_gates(course, spread), effort * fineness)
     best = better_of(best, found)

@@ -56,7 +56,7 @@ data Link { heading: i32, parent: u16 }
 // Returns the quickest line that the sweep finds. If nobody gets through a gate, it's the line
 // of whoever came closest, which goes on by aiming at each gate.
 pub fn sweep(course: Course, focus: Focus, resolution: Resolution) -> Track {
-  claim track.is_skied_on(course, result.points)
+  claim track.is_skied_on(course, result)
 
   var crowd: List<Racer> = [Racer { skier: physics.at_start(course), parent: 0 }]
   var history = List<List<Link>>()

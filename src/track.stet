@@ -8,11 +8,21 @@ pub data Stretch { descent: Descent, gate: Size }
 
 // Cuts the course into steps, so that one ends level with each gate and one on the finish line.
 pub fn stretches(course: Course) -> List<Stretch> {
+  claim depth(result) == course.slope.length
+  claim every gate in course.gates { has_step_to(result, gate.y) }
+
   var all = List<Stretch>(), top = 0
   for gate, bottom in course.checkpoints() {
+    invariant depth(all) == top
+    invariant top == if gate == 0 { 0 } else { course.checkpoints()[gate - 1] }
+    invariant every done in 0..gate { has_step_to(all, course.checkpoints()[done]) }
+
     span = bottom - top
     count = span.ceil_div(metre)
     for i in 0..count {
+      invariant depth(all) == top + span * i / count
+      invariant every done in 0..gate { has_step_to(all, course.checkpoints()[done]) }
+
       all.push(Stretch { descent: span * (i + 1) / count - span * i / count, gate })
     }
 
@@ -20,6 +30,12 @@ pub fn stretches(course: Course) -> List<Stretch> {
   }
 
   all
+}
+
+spec fn depth(steps: [Stretch]) -> Int { steps.sum(stretch => stretch.descent) }
+
+spec fn has_step_to(steps: [Stretch], y: Int) -> Bool {
+  any count in 0..=steps.size { depth(steps[..count]) == y }
 }
 
 // `halt` is why the track ends above the finish, if it does.
@@ -32,29 +48,60 @@ pub spec fn is_in_order(points: [Skier]) -> Bool {
   }
 }
 
-// The points begin at the course's start, and each is one step of its physics from the one before.
-pub spec fn is_skied_on(course: Course, points: [Skier]) -> Bool {
+// The whole track is the work of this course's start, snow and skis.
+pub spec fn is_skied_on(course: Course, track: Track) -> Bool {
+  follows_physics(course, track.points)
+    and is_level_with_each_gate(course, track)
+    and ends_fairly(course, track)
+}
+
+spec fn follows_physics(course: Course, points: [Skier]) -> Bool {
   points.size > 0
     and points[0] == physics.at_start(course)
     and every i in 1..points.size { physics.is_step(course, points[i - 1], points[i]) }
 }
 
+// No step jumps over a gate, where the referee couldn't see which side the skier was on.
+spec fn is_level_with_each_gate(course: Course, track: Track) -> Bool {
+  every gate in course.gates {
+    if gate.y <= track.end().y {
+      any skier in track.points { skier.y == gate.y }
+    }
+  }
+}
+
+// A track ends on the finish line, unless the physics halted the skier for the reason that it
+// gives.
+spec fn ends_fairly(course: Course, track: Track) -> Bool {
+  halt = track.halt else return track.end().y == course.slope.length
+  track.end().y < course.slope.length
+    and any turn: Turn { physics.is_halt(course, track.end(), turn, halt) }
+}
+
 // Skis from the start. Before each step, `steer` is given the step's number and says which heading
 // it wants. The skier turns toward that as far as the skis allow.
 pub fn ski(course: Course, steer: fn(Size, Stretch, Skier) -> Int) -> Track {
-  claim is_skied_on(course, result.points)
+  claim is_skied_on(course, result)
 
   var skier = physics.at_start(course)
   var points: List<Skier> = [skier]
-  for number, stretch in stretches(course) {
+  steps = stretches(course)
+  for number, stretch in steps {
     invariant every point in points { point.y <= skier.y and point.time <= skier.time }
-    invariant is_skied_on(course, points) and points.last() == skier
+    invariant follows_physics(course, points) and points.last() == skier
+    invariant points.size == number + 1
+    invariant every i in 0..points.size { points[i].y == depth(steps[..i]) }
 
     wanted = steer(number, stretch, skier)
     heading = physics.turn_toward(course.skis, skier.heading, wanted, stretch.descent)
     match physics.step(course, skier, heading, stretch.descent) {
       :moved(next) => skier = next
-      :halted(halt) => return Track { points, halt }
+      :halted(halt) => {
+        spec turn = Turn { from: skier.heading, to: heading, descent: stretch.descent }
+        prove physics.is_halt(course, skier, turn, halt)
+        prove every count in number + 1..=steps.size { depth(steps[..count]) > skier.y }
+        return Track { points, halt }
+      }
     }
 
     points.push(skier)
