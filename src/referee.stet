@@ -38,6 +38,17 @@ spec fn passes(track: Track, gate: Gate) -> Bool {
   any skier in track.points { is_through(skier, gate) }
 }
 
+// A straddle and a wrong side are seen level with the pole. A halt is the track's own.
+spec fn is_true_reason(course: Course, track: Track, miss: Miss) -> Bool {
+  gate = course.gates.get(miss.gate) else return miss.fault is :halted(halt) and track.halt == halt
+  match miss.fault {
+    :straddled => any skier in track.points { skier.y == gate.y and (skier.x - gate.x).abs() < 200 }
+    :wrong_side =>
+      passes(track, Gate { ..gate, side: if gate.side == :left { :right } else { :left } })
+    :halted(halt) => track.halt == halt and every skier in track.points { skier.y != gate.y }
+  }
+}
+
 spec fn is_timed_at(track: Track, y: Int, time: Int) -> Bool {
   any skier in track.points { skier.y == y and time == skier.time / 10_000 }
 }
@@ -59,6 +70,11 @@ pub fn judge(course: Course, track: Track) -> Verdict {
         every skier in track.points { skier.y != course.slope.length }
       }
   }
+
+  claim if result.outcome is :missed(miss) { is_true_reason(course, track, miss) }
+
+  // No section takes less than no time.
+  claim every section in result.sections { section >= 0 }
 
   // Each gate that was passed has a split, which is the clock's reading there.
   claim result.splits.size == match result.outcome {
@@ -104,4 +120,14 @@ pub proof fn gates_are_passed_in_order(course: Course, track: Track, gate: Size,
   require is_through(track.points[a], course.gates[gate])
   require is_through(track.points[b], course.gates[gate + 1])
   claim a < b and track.points[a].time <= track.points[b].time
+}
+
+// A skier who was never at fault beside a pole, and whom the physics never halted, gets a time.
+pub proof fn clean_run_is_timed(course: Course, line: Track) {
+  require track.is_skied_on(course, line), line.halt is none
+  require every gate in course.gates, skier in line.points {
+    if skier.y == gate.y { is_through(skier, gate) }
+  }
+
+  claim if judge(course, line) returns ruling { ruling.outcome is :finished(_) }
 }
