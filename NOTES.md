@@ -19,7 +19,7 @@
 - A skier within 20 cm of a pole, on either side, has straddled it, and that's a miss.
 - The aimer aims half a metre beside each pole, so a gate needs that much slope on its open side. He turns as hard as he can until he points there, and goes straight down after the last gate.
 - A skier who misses a gate skis on in the picture, but gets no more times. One who runs out of speed or leaves the slope misses the next gate, or the finish.
-- If no line is found, the table and the picture still show the attempt that got furthest.
+- If no line is found, the table and the picture still show the attempt that got furthest. That's the one that passed most gates, and of those, the one that got furthest down toward the next.
 - Both skiers push off at 2 m/s, straight down the map. They never pole, skate or leave the snow, and never head more than about 78 degrees from straight down the map.
 - Snow friction is 0.06 of the load, which a turn adds to, so even a carved turn is slightly slower than going straight. Air drag is that of a 50 kg skier.
 - A turn's radius is measured on the map, and heights between the grid's points are blended in straight lines.

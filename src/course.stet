@@ -48,6 +48,11 @@ pub fn Course.checkpoints(self) -> List<Distance> {
   levels
 }
 
+// The level of one of those, counting from 0.
+pub fn Course.checkpoint(self, number: Size) -> Distance {
+  @gates.get(number)?.y else @slope.length
+}
+
 test "room is measured toward the side to pass on" {
   expect Gate { x: 5000, y: 1, side: :left }.room(4000) == 1000
   expect Gate { x: 5000, y: 1, side: :right }.room(4000) == -1000

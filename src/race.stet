@@ -2,9 +2,9 @@
 import ./aimer
 import ./course { Course }
 import ./physics { Skier }
-import ./referee { Verdict }
+import ./referee { Miss, Verdict }
 import ./search { Focus, Resolution }
-import ./slope { metre }
+import ./slope { Distance, metre }
 import ./track { Track }
 
 pub data Run { track: Track, verdict: Verdict }
@@ -12,8 +12,7 @@ pub data Race { planner: Run, aimer: Run }
 
 // Returns the skier at a checkpoint that he got down to.
 pub fn Run.at_checkpoint(self, course: Course, number: Size) -> Skier {
-  level = course.gates.get(number)?.y else course.slope.length
-  @track.at_level(level) else panic("the referee saw him at this checkpoint")
+  @track.at_level(course.checkpoint(number)) else panic("the referee saw him at this checkpoint")
 }
 
 // Returns how many hundredths the aimer is behind at a checkpoint, if both have a time there.
@@ -52,19 +51,26 @@ pub fn hold(course: Course, effort: Effort = 32) -> Race {
   // If the simple skier finishes, so does the planner, and in no more time.
   claim finishes_no_later(result.planner, result.aimer)
 
+  // If no line is found, neither the simple skier nor any wide sweep got further than the planner.
+  claim if result.planner.verdict.outcome is :missed(_) {
+    gets_as_far(course, result.planner, result.aimer) and every sweep in wide_sweeps {
+      gets_as_far(course, result.planner, wide_attempt(course, sweep, effort))
+    }
+  }
+
   simple = judged(course, aimer.ski(course))
   var best = simple
-  for (spread, fineness) in wide_sweeps {
+  for sweep in wide_sweeps {
     invariant track.is_skied_on(course, best.track)
 
-    found = attempt(course, search.around_gates(course, spread), effort * fineness)
-    best = better_of(best, found)
+    found = wide_attempt(course, sweep, effort)
+    best = better_of(course, best, found)
     if found.verdict.outcome is :finished(_) { break }
   }
 
   for spread in close_spreads {
     if best.verdict.outcome is :missed(_) { break }
-    best = better_of(best, attempt(course, search.around_track(best.track, spread), effort))
+    best = better_of(course, best, attempt(course, search.around_track(best.track, spread), effort))
   }
 
   Race { planner: best, aimer: simple }
@@ -83,6 +89,13 @@ spec fn finishes_no_later(run: Run, rival: Run) -> Bool {
   run.verdict.outcome is :finished(time) and time <= to_beat
 }
 
+// A run has more splits than its rival, or as many and didn't halt sooner on its way to the next.
+spec fn gets_as_far(course: Course, run: Run, rival: Run) -> Bool {
+  (passed, to_beat) = (run.verdict.splits.size, rival.verdict.splits.size)
+  next = if passed < course.gates.size { course.gates[passed].y } else { course.slope.length }
+  passed > to_beat or passed == to_beat and run.track.end().y >= min(rival.track.end().y, next)
+}
+
 fn judged(course: Course, take track: Track) -> Run {
   Run { verdict: referee.judge(course, track), track }
 }
@@ -91,14 +104,26 @@ fn attempt(course: Course, focus: Focus, resolution: Resolution) -> Run {
   judged(course, search.sweep(course, focus, resolution))
 }
 
-// A finish beats a miss, and a late miss beats an early one. A tie goes to the challenger.
-fn better_of(take holder: Run, take challenger: Run) -> Run {
+fn wide_attempt(course: Course, sweep: (Int, Int), effort: Effort) -> Run {
+  (spread, fineness) = sweep
+  attempt(course, search.around_gates(course, spread), effort * fineness)
+}
+
+// A finish beats a miss, and of two misses, the one that got further wins. A tie goes to the
+// challenger.
+fn better_of(course: Course, take holder: Run, take challenger: Run) -> Run {
   is_better = match (holder.verdict.outcome, challenger.verdict.outcome) {
     (:finished(held), :finished(time)) => time <= held
     (:finished(_), :missed(_)) => false
     (:missed(_), :finished(_)) => true
-    (:missed(held), :missed(miss)) => miss.gate >= held.gate
+    (:missed(held), :missed(miss)) =>
+      progress(course, challenger, miss) >= progress(course, holder, held)
   }
 
   if is_better { challenger } else { holder }
+}
+
+// How many gates a run passed, and then how far down it got toward the checkpoint that it missed.
+fn progress(course: Course, run: Run, miss: Miss) -> (Size, Distance) {
+  (miss.gate, min(run.track.end().y, course.checkpoint(miss.gate)))
 }

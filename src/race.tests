@@ -68,3 +68,37 @@ test "where a line is known to exist, the planner finds one that's as quick" {
   expect gates.size >= 3
   expect time_of(hold(course, 16).planner) <= time_of(judged(course, known))
 }
+
+test "of two runs that miss, the later miss is kept, and of two that stop, the lower" {
+  course = even_course(30, 8.0, [gate(22, 10, :right), gate(2, 11, :left)])
+  early = judged(course, track.ski(course, (_, _, _) => 0))
+  late = judged(course, aimer.ski(course))
+  expect early.verdict.splits.size == 0 and late.verdict.splits.size == 1
+  expect better_of(course, early, late) == late and better_of(course, late, early) == late
+
+  flat = even_course(30, 0.0)
+  swerved = judged(flat, track.ski(flat, (_, _, _) => 900_000))
+  straight = judged(flat, aimer.ski(flat))
+  expect swerved.track.end().y < straight.track.end().y
+  expect better_of(flat, swerved, straight) == straight
+  expect better_of(flat, straight, swerved) == straight
+}
+
+// The last sweep stops a metre short of the aimer here, and used to be shown all the same.
+test "when everyone stops on the last climb, the run that's shown got furthest up it" {
+  heights = [
+    64, 42, 47, 62, 56, 46, 20, 41, 49, 28, 15, 16, 19, 11, 38, 3, 29, 10, 12, 28, 45, 42, 40, 41,
+    37,
+  ]
+  even = even_course(20, 0.0, [gate(22, 18, :right)])
+  ground = Slope {
+    ..even.slope,
+    columns: 5,
+    rows: 5,
+    heights: heights[..].map(tenths => F64(tenths) / 10.0),
+  }
+
+  race = hold(Course { ..even, slope: ground })
+  expect race.planner.verdict.outcome == :missed(referee.Miss { gate: 1, fault: :halted(:stopped) })
+  expect race.aimer.track.end().y == 19 * metre and race.planner.track.end().y == 19 * metre
+}
