@@ -20,6 +20,14 @@ Options is cli.Cli {
   course as "COURSE", out as "-o --out FILE", carve as "--carve METRES", skid as "--skid PERCENT"
 }
 
+// The picture and the table show one race, which was held on the course that was read.
+claim before race.hold(course, _) {
+  race.hold never called and last read_course returned given and identical(given, course)
+}
+
+claim before picture.draw(course, runs) { race.hold(course, _) returned runs }
+claim before report.write(course, runs) { race.hold(course, _) returned runs }
+
 type Failure = bad_input(Text) | write_failed(Text)
 
 fn read_course(options: Options) -> Course {
