@@ -119,6 +119,21 @@ class Race:
         clock = [time - PAUSE_BEFORE for time in times[1:-1]]
         return clock, [self.at(time).feet(role) for time in clock]
 
+    # The time and the place of a skier at a checkpoint, or of his last step if he halts above it.
+    def arrival(self, role, checkpoint):
+        level = self.levels[checkpoint] + 1e-3
+        return [(time, place) for time, place in zip(*self.steps(role)) if place.imag < level][-1]
+
+    # Just before and after anything should change, and the two ends of the loop.
+    def moments(self):
+        times = {self.arrival(role, i)[0] for role in ROLES for i in range(len(self.levels))}
+        ends = [-PAUSE_BEFORE, self.picture.seconds - PAUSE_BEFORE - 1e-3]
+        return sorted(ends + [time + offset for time in times | {0} for offset in (-1e-3, 1e-3)])
+
+
+def is_near(a, b):
+    return abs(a - b) < 1e-3
+
 
 def check_each(*checks):
     for number, (text, words) in enumerate(COURSES):

@@ -3,17 +3,13 @@
 import cmath
 import math
 
-from races import ROLES, check_each
+from races import ROLES, check_each, is_near
 from viewer import numbers
 
 # Places are written to a centimetre, so one is off by up to 5 mm. Over steps of a metre, that puts
 # a turn's curvature out by up to 0.02 a metre, and a heading by up to 0.6 degrees.
 PLACE_ERROR = 0.0051
 CURVATURE_ERROR = 0.021
-
-
-def is_near(a, b):
-    return abs(a - b) < 1e-3
 
 
 def passes_gates_at_printed_times(race):
