@@ -21,3 +21,18 @@ test "contours are a metre apart, unless that would make too many" {
 }
 
 test "steeper ground is darker" { expect darkness(ramp(2.0), 0, 0) > darkness(ramp(1.0), 0, 0) }
+
+test "on ground that tilts to one side, the contours are drawn where the heights say" {
+  tilted = Slope { ..ramp(0.0), heights: [3.5, 1.5, 2.5, 0.5] }
+  lines = contours(tilted)
+  expect lines.size == 3
+  for i, line in lines {
+    (_, path) = line.text().cut('M')
+    words = (path else "").trim_suffix(`"/>`).replace("M", " ")
+    parts = words.words().map(word => word.to_float() else panic("a path has only numbers"))
+    expect parts.size >= 4
+    for point in parts.chunks(2) {
+      expect (3.5 - point[0] / 2.0 - point[1] / 4.0).is_near(F64(i + 1), 0.005)
+    }
+  }
+}

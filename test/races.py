@@ -9,6 +9,7 @@ from pathlib import Path
 from viewer import Picture, frames
 
 PAUSE_BEFORE = 1.0
+PLACE_ERROR = 0.0051  # A skier's places are written to a centimetre.
 ROLES = ("planner", "aimer")
 EXAMPLES = Path(__file__).parent.parent / "examples"
 

@@ -3,12 +3,10 @@
 import cmath
 import math
 
-from races import ROLES, check_each, is_near
+from races import PLACE_ERROR, ROLES, check_each, is_near
 from viewer import numbers
 
-# Places are written to a centimetre, so one is off by up to 5 mm. Over steps of a metre, that puts
-# a turn's curvature out by up to 0.02 a metre, and a heading by up to 0.6 degrees.
-PLACE_ERROR = 0.0051
+# Over steps of a metre, the error in the places puts a turn's curvature out by up to 0.02 a metre.
 CURVATURE_ERROR = 0.021
 
 
