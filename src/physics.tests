@@ -1,4 +1,5 @@
 import ./samples { even_course }
+import ./track
 
 fn moved(outcome: Step) -> Skier {
   :moved(skier) = outcome else panic("the skier halted")
@@ -68,4 +69,87 @@ test "a skier stops on a climb, and can't go over the edge" {
 
   course = even_course(100, 25.0)
   expect step(course, Skier { ..at_start(course), x: 0 }, -100_000, metre) == :halted(:left_slope)
+}
+
+// The rest is a plain model of the rules in NOTES.md, which shares no code with the physics. Its
+// units are metres, seconds and radians.
+
+// Each grid point counts for less with distance, and for nothing from a cell away.
+fn plain_height(ground: Slope, x: F64, y: F64) -> F64 {
+  column = x * 1000.0 / F64(ground.width) * F64(ground.columns - 1)
+  row = y * 1000.0 / F64(ground.length) * F64(ground.rows - 1)
+  var height = 0.0
+  for i, corner in ground.heights {
+    across = (F64(i % ground.columns) - column).abs()
+    down = (F64(i / ground.columns) - row).abs()
+    height += corner * max(1.0 - across, 0.0) * max(1.0 - down, 0.0)
+  }
+
+  height
+}
+
+data PlainStep { x: F64, speed: F64, seconds: F64, turned: F64, wasted: F64 }
+
+// Follows the arc in many short, straight pieces, and takes off the skid's waste at the end.
+fn plain_step(course: Course, skier: Skier, heading: Heading, descent: Descent) -> PlainStep {
+  pieces = 40
+  (from, to) = (F64(skier.heading) / 1e6, F64(heading) / 1e6)
+  down = F64(descent) / 1000.0 / F64(pieces)
+  curvature = (to - from) / (F64(descent) / 1000.0)
+  var x = F64(skier.x) / 1000.0, y = F64(skier.y) / 1000.0, speed = F64(skier.speed) / 1e6
+  var seconds = 0.0, arc = 0.0
+  for piece in 0..pieces {
+    angle = (from + (to - from) * (F64(piece) + 0.5) / F64(pieces)).asin()
+    (across, on_map) = (down * angle.tan(), down / angle.cos())
+    drop = plain_height(course.slope, x, y) - plain_height(course.slope, x + across, y + down)
+    along = F64.hypot(on_map, drop)
+    load = F64.hypot(9.81 * on_map / along, speed * speed * curvature)
+    work = 9.81 * drop - (0.06 * load + 0.005 * speed * speed) * along
+    next = (speed * speed + 2.0 * work).sqrt()
+    seconds += 2.0 * along / (speed + next)
+    speed = next
+    x += across
+    y += down
+    arc += on_map
+  }
+
+  turned = (to.asin() - from.asin()).abs()
+  skidded = turned - arc * 1000.0 / F64(course.skis.carving_radius)
+  wasted = max(skidded, 0.0).to_degrees() * F64(course.skis.waste) / 1000.0 / 100.0
+  PlainStep { x, speed: speed * (1.0 - wasted), seconds, turned, wasted }
+}
+
+type Bump = Int where 0 <= it <= 100
+type Wish = Int where -700_000 <= it <= 700_000
+type UsualWaste = Int where 1 <= it <= 1000
+
+test "on bumpy ground, each step of any line agrees with a plain model" (
+  bumps: [Bump; 20],
+  wishes: [Wish; 16],
+  carving_radius: course.Radius,
+  waste: UsualWaste,
+) {
+  even = even_course(16, 0.0)
+  heights = List.filled_by(20, i => F64(3 - i / 5) * 2.5 + F64(bumps[i]) / 100.0 + F64(i % 5) * 0.5)
+  ground = Slope { ..even.slope, columns: 5, rows: 4, heights }
+  bumpy = Course { ..even, slope: ground, skis: Skis { carving_radius, waste } }
+  points = track.ski(bumpy, (number, _, _) => wishes[number]).points
+  expect points.size == 17
+  var seconds = 0.0, lost_in_skids = 0.0
+  for i in 1..points.size {
+    (before, after) = (points[i - 1], points[i])
+    plain = plain_step(bumpy, before, after.heading, after.y - before.y)
+    expect (F64(after.x) / 1000.0).is_near(plain.x, 0.001)
+
+    // A step takes the turn's force at the speed that it starts with. That leaves out at most half
+    // of the turn's friction, when nearly all of the speed is gained during the step.
+    expect (after.metres_a_second() / plain.speed).is_near(1.0, 0.003 + 0.06 * plain.turned / 2.0)
+    seconds += plain.seconds
+    lost_in_skids += plain.seconds * plain.wasted
+  }
+
+  // A step cuts across any crease in the ground, so times are compared over the whole run. The
+  // clock spreads a skid's loss over its step, which takes a little longer than losing it at the
+  // end.
+  expect 0.99 * seconds < F64(points[16].time) / 1e6 < 1.01 * seconds + lost_in_skids
 }
