@@ -69,6 +69,19 @@ test "the heights have to make a grid" {
   expect_refusal("0 -1", "0 x", "line 7: a height must be")
 }
 
+test "a larger grid is read row by row, each from the left" {
+  slope = parse(small.replace("10 11", "9 8 7.5\nheights 6 5 4").replace("0 -1", "3 2 1")).slope
+  expect slope.columns == 3 and slope.rows == 3
+  expect slope.heights == [9.0, 8.0, 7.5, 6.0, 5.0, 4.0, 3.0, 2.0, 1.0]
+  expect slope.height(20_000, 0) == 7.5 and slope.height(0, 25_000) == 6.0
+}
+
+test "numbers are rounded to three places, and heights go to 10000 m each way" {
+  expect parse(small.replace("7.25", each("7.2496", "7.2504"))).gates[1].x == 7250
+  expect parse(small.replace("0 -1", "10000 -10000")).slope.heights[2..] == [10_000.0, -10_000.0]
+  expect_refusal("0 -1", each("0 10000.001", "0 -10000.001"), "line 7: a height must be")
+}
+
 test "a damaged file is read or refused, and never panics" (position: u16, new_byte: u8?) {
   var bytes = copy small.bytes
   index = Int(position) % bytes.size

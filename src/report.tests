@@ -20,6 +20,12 @@ test "a skier who misses has no later times, and there's no gap" {
     == ["The aimer missed gate 2: wrong side of the pole.", "Only the planner finishes."]
 }
 
+test "a speed is given to the nearest km/h" {
+  skier = physics.at_start(even_course(10, 3.0))
+  expect kilometres_an_hour(Skier { ..skier, speed: 20_138_000 }) == "72"
+  expect kilometres_an_hour(Skier { ..skier, speed: 20_139_000 }) == "73"
+}
+
 test "equal times are a tie" {
   course = even_course(10, 3.0)
   expect conclusion(race.hold(course, 4)) == "It's a tie."

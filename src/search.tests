@@ -35,3 +35,9 @@ test "a gate that's out of reach is the one that's missed" {
   expect referee.judge(course, wide_sweep(course)).outcome
     == :missed(referee.Miss { gate: 2, fault: :wrong_side })
 }
+
+test "if nobody gets through a gate, the line is the one that came closest to it" {
+  course = even_course(8, 4.0, [gate(35, 3, :right), gate(2, 7, :left)])
+  hardest_turn = track.ski(course, (_, _, _) => sideways)
+  expect wide_sweep(course).at_level(3 * metre)?.x == hardest_turn.points[3].x
+}
