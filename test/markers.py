@@ -32,6 +32,17 @@ def course_is_drawn_as_it_was_set(race):
             assert tip.real * race.open_sides[i] < 0 and 0 < label.real / tip.real < 1, i
 
 
+# The map's panel is drawn just before the ground, and the gap chart takes up its right side.
+def whole_slope_fits_beside_the_chart(race):
+    view = race.at(0).map
+    panel = view.shapes[view.shapes.index(view.ground) - 1]
+    [chart] = [shape for shape in view.shapes if shape.text.startswith("Aimer's gap")]
+    top = panel.number("y")
+    for corner in map(view.ground.place, (0, complex(race.width, race.length))):
+        assert panel.number("x") < corner.real < chart.origin.real
+        assert top < corner.imag < top + panel.number("height")
+
+
 def crosses(view):
     rings = [shape for shape in view.shapes if (shape.tag, shape.stroke) == ("circle", RED)]
     return [view.metres(ring) for ring in rings]
@@ -69,6 +80,7 @@ def each_miss_looks_as_it_is_named(race):
 
 check_each(
     course_is_drawn_as_it_was_set,
+    whole_slope_fits_beside_the_chart,
     each_miss_is_marked_from_when_it_happens,
     each_miss_looks_as_it_is_named,
 )

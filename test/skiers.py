@@ -2,6 +2,7 @@
 # Plays the built program's pictures, and judges the skiers against the courses and printed times.
 import cmath
 import math
+import re
 
 from races import PLACE_ERROR, ROLES, check_each, is_near
 from viewer import numbers
@@ -106,6 +107,24 @@ def skiers_lean_into_turns(race):
                 assert thrown * curvature < 0, (role, i)
 
 
+def marks_can_be_seen(race):
+    frame = race.at(0)
+    for role in ROLES:
+        skidded = re.search(f"The {role} finished .* through ([0-9]+) degrees", race.printed)
+        for view in [frame.map, *frame.cameras.values()]:
+            track, smears = view.within(role + "-track")[0], view.within(role + "-skids")
+            assert track.stroke_width * abs(track.factor) > 1.5, role  # pixels
+            assert len(smears) == len(race.picture.by_id[role + "-skids"]), role
+            assert smears or not skidded or skidded[1] == "0", role
+            for smear in smears:
+                assert (smear.stroke, smear.clips) == (track.stroke, track.clips), role
+                assert smear.stroke_width >= 0.3, role
+
+
 check_each(
-    passes_gates_at_printed_times, every_view_agrees, tracks_follow_skiers, skiers_lean_into_turns
+    passes_gates_at_printed_times,
+    every_view_agrees,
+    tracks_follow_skiers,
+    skiers_lean_into_turns,
+    marks_can_be_seen,
 )

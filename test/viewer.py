@@ -28,6 +28,7 @@ class Shape:
     opacity: float = 1.0
     fill: str = None
     stroke: str = None
+    stroke_width: float = 1.0
     color: str = None
     ids: tuple = ()  # its own and its ancestors'
     clips: tuple = ()  # the top left and bottom right corner of each
@@ -118,6 +119,7 @@ class Picture:
             transformed(parent, own.get("transform", "")),
             element=element,
             opacity=parent.opacity * float(own.get("opacity", 1)),
+            stroke_width=float(own.get("stroke-width", parent.stroke_width)),
             ids=parent.ids + ((own["id"],) if "id" in own else ()),
             **{name: own[name] for name in ("fill", "stroke", "color") if name in own},
         )
