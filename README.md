@@ -26,16 +26,24 @@ Distances and heights are in metres. Left and right are as seen from the finish,
 
 ## What's proved
 
-- A run gets a finishing time only if it passed every gate in order, at least 20 cm from the pole on the correct side.
-- Otherwise the gate that's named was really missed, and is the first that was. The reason that's given for the miss is only tested.
-- A step that turns more tightly than the carving limit ends slower than it would have if it were carved, and a step within the limit loses nothing to skidding. How much is lost is only tested.
-- Each split is the clock's reading at its gate in whole hundredths, and the section times add up exactly to each split and to the finishing time. Printing them is only tested.
-- Both skiers start alike, and have the same referee.
-- If the aimer finishes, so does the planner, in no more time. That's because the aimer's line is one of those that the planner chooses from.
+The proofs cover every race that runs to its end. They don't rule out a crash.
+
+- A run gets a finishing time only if it passed every gate in order, at least 20 cm from the pole on the correct side. A skier who does that and gets to the finish line always gets one.
+- Otherwise the gate that's named was really missed, and is the first that was. A straddle or a wrong side is what the track shows at that pole, and a skier is only said to have stopped or left the slope if his track ends that way. Putting the miss into words is only tested.
+- Both timed runs begin at the course's start, and each of their points is one step from the one before, on that course's snow and skis. No step jumps over a gate. A run ends above the finish only where some turn that the skis can make would halt the skier. Both have the same referee. How far and how fast a step goes is only tested.
+- In both timed runs, a step that turns more tightly than the carving limit ends slower than it would have if it were carved, and a step within the limit loses nothing to skidding. No skis leave a turn faster than a pair that can carve it. Tightness is judged by the change of heading. That the skier's place follows his heading, and how much a skid loses, are only tested.
+- Each split is the clock's reading at its gate in whole hundredths. No section time is negative, and they add up exactly to each split and to the finishing time. Printing them is only tested.
+- If the aimer finishes, so does the planner, in no more time. That's because the aimer's line is one of those that the planner chooses from. Where the aimer points his skis is only tested.
+- If no line is found, every wide sweep of the search has been tried, and neither they nor the aimer got further than the run that's shown.
+- The picture and the table are made from one race, which was held on the course that was read. Reading it, with any `--carve` and `--skid`, is only tested, and so is all that they show.
 
 ## What's only tested
 
-- The motion, against the exact solution for a straight run, a circle, and the speed of a free fall.
+- The motion, against the exact solution for a straight run, a circle, the speed of a free fall, and a plain model of each step on bumpy ground.
 - The search, against trying every sequence of turns on tiny courses, and against lines that are known to exist. It isn't sure to find the very quickest line, or a very narrow way through.
-- Reading a course, the table and the picture. test/picture.py judges the skiers in the saved SVG against the course and the printed times.
-- That odd courses don't crash it. Indexes and arithmetic are checked at run time. slow/largest.sh runs the largest course through the program that `PROGRAM` names.
+- Reading a course, and printing the table.
+- The picture. The scripts in test/ play the saved SVG on eight courses, which between them end in a win and in every kind of miss, and judge it against the course and the printed table. They use a small viewer of their own, test/viewer.py, and not a browser.
+  - test/skiers.py follows each skier's place, time, lean, skis, spray and track, and checks that the map and both cameras agree.
+  - test/scoreboard.py reads each camera's times and the gap chart, just before and after each gate.
+  - test/markers.py checks the poles, flags, start and finish, and where and when a miss is marked.
+- That odd courses don't crash it. Indexes and arithmetic are checked at run time, and so is the order of a course's gates. slow/largest.sh runs the largest course through the program that `PROGRAM` names.
