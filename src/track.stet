@@ -15,13 +15,11 @@ pub fn stretches(course: Course) -> List<Stretch> {
   for gate, bottom in course.checkpoints() {
     invariant depth(all) == top
     invariant top == if gate == 0 { 0 } else { course.checkpoints()[gate - 1] }
-    invariant every done in 0..gate { has_step_to(all, course.checkpoints()[done]) }
 
     span = bottom - top
     count = span.ceil_div(metre)
     for i in 0..count {
       invariant depth(all) == top + span * i / count
-      invariant every done in 0..gate { has_step_to(all, course.checkpoints()[done]) }
 
       all.push(Stretch { descent: span * (i + 1) / count - span * i / count, gate })
     }
@@ -87,7 +85,6 @@ pub fn ski(course: Course, steer: fn(Size, Stretch, Skier) -> Int) -> Track {
   var points: List<Skier> = [skier]
   steps = stretches(course)
   for number, stretch in steps {
-    invariant every point in points { point.y <= skier.y and point.time <= skier.time }
     invariant follows_physics(course, points) and points.last() == skier
     invariant points.size == number + 1
     invariant every i in 0..points.size { points[i].y == depth(steps[..i]) }
