@@ -102,3 +102,21 @@ test "when everyone stops on the last climb, the run that's shown got furthest u
   expect race.planner.verdict.outcome == :missed(referee.Miss { gate: 1, fault: :halted(:stopped) })
   expect race.aimer.track.end().y == 19 * metre and race.planner.track.end().y == 19 * metre
 }
+
+// The push-off is worth 20 cm of height, and friction takes 9 cm of that on the way to the crest.
+test "nobody gets over a rise that he hasn't the speed for" {
+  levels = [2.0, 2.18, 1.6, 1.0, 0.5, 0.0]
+  heights = List.filled_by(12, i => levels[i / 2])
+  ground = Slope { width: 40 * metre, length: 7500, columns: 2, rows: 6, heights }
+  race = hold(Course { ..even_course(8, 0.0), slope: ground }, 8)
+  expect race.aimer.verdict.outcome == :missed(referee.Miss { gate: 0, fault: :halted(:stopped) })
+  expect race.planner.verdict.outcome == race.aimer.verdict.outcome
+}
+
+test "no line leads through a bank whose top is higher than the start" {
+  even = even_course(30, 6.0, [gate(28, 12, :right)])
+  heights =
+    List.filled_by(2 * 41, i => F64(1 - i / 41) * 6.0 + if i % 41 == 24 { 4.0 } else { 0.0 })
+  race = hold(Course { ..even, slope: Slope { ..even.slope, columns: 41, heights } }, 16)
+  expect race.planner.verdict.outcome is :missed(referee.Miss { gate: 0, .. })
+}
