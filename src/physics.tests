@@ -1,3 +1,4 @@
+import random
 import ./samples { even_course }
 import ./track
 
@@ -91,8 +92,13 @@ fn plain_height(ground: Slope, x: F64, y: F64) -> F64 {
 data PlainStep { x: F64, speed: F64, seconds: F64, turned: F64, wasted: F64 }
 
 // Follows the arc in many short, straight pieces, and takes off the skid's waste at the end.
-fn plain_step(course: Course, skier: Skier, heading: Heading, descent: Descent) -> PlainStep {
-  pieces = 40
+fn plain_step(
+  course: Course,
+  skier: Skier,
+  heading: Heading,
+  descent: Descent,
+  pieces: Int = 40,
+) -> PlainStep {
   (from, to) = (F64(skier.heading) / 1e6, F64(heading) / 1e6)
   down = F64(descent) / 1000.0 / F64(pieces)
   curvature = (to - from) / (F64(descent) / 1000.0)
@@ -152,4 +158,44 @@ test "on bumpy ground, each step of any line agrees with a plain model" (
   // clock spreads a skid's loss over its step, which takes a little longer than losing it at the
   // end.
   expect 0.99 * seconds < F64(points[16].time) / 1e6 < 1.01 * seconds + lost_in_skids
+}
+
+// Bumps of up to 60 cm, on a grid whose cells may be much smaller than a step.
+fn rough_course(edit rng: random.Rng) -> Course {
+  (columns, rows) = (2 + rng.below(16), 2 + rng.below(8))
+  heights = List.filled_by(columns * rows, _ => 0.6 * rng.float())
+  ground = Slope { width: 12 * metre, length: 2 * metre, columns, rows, heights }
+  Course { ..even_course(2, 0.0), slope: ground, start: 6 * metre }
+}
+
+test "on rough ground, a skier has to climb all that lies between the ends of a step" (seed: u64) {
+  var rng = random.new(seed)
+  rough = rough_course(edit rng)
+  for _ in 0..20 {
+    skier = Skier {
+      x: 5 * metre + rng.below(2 * metre),
+      y: rng.below(metre),
+      heading: rng.below(2 * max_heading) - max_heading,
+      speed: 1 + rng.below(5_000_000),
+      time: 0,
+    }
+
+    (x, y, angle) = (F64(skier.x) / 1000.0, F64(skier.y) / 1000.0, sine(skier.heading).asin())
+    way = List.filled_by(201, i => {
+      plain_height(rough.slope, x + F64(i) / 200.0 * angle.tan(), y + F64(i) / 200.0)
+    })
+
+    // Both are in metres of height. Places are whole millimetres, so a climb is good to a few.
+    climb = (way.max() else panic("a way has heights")) - way[0]
+    reach = skier.metres_a_second().powi(2) / (2.0 * 9.81)
+    outcome = step(rough, skier, skier.heading, metre)
+    if climb > reach + 0.003 { expect outcome == :halted(:stopped) }
+
+    // With speed to spare he gets over, and the climb takes its time.
+    if climb + 0.06 / angle.cos() < reach / 2.0 {
+      plain = plain_step(rough, skier, skier.heading, metre, 200)
+      expect (moved(outcome).metres_a_second() / plain.speed).is_near(1.0, 0.01)
+      expect (F64(moved(outcome).time) / 1e6 / plain.seconds).is_near(1.0, 0.03)
+    }
+  }
 }
