@@ -14,6 +14,7 @@
 5. The race is fair: both skiers have the same start, snow and skis, and the same referee.
 6. The searched line is never slower than the skier who aims at each gate.
 7. The picture shows the runs that were timed.
+8. Nobody gets over ground that he hasn't the speed to climb, however narrow it is.
 
 ## Other rules
 - A skier within 20 cm of a pole, on either side, has straddled it, and that's a miss.
@@ -23,6 +24,7 @@
 - Both skiers push off at 2 m/s, straight down the map. They never pole, skate or leave the snow, and never head more than about 78 degrees from straight down the map.
 - Snow friction is 0.06 of the load, which a turn adds to, so even a carved turn is slightly slower than going straight. Air drag is that of a 50 kg skier.
 - A turn's radius is measured on the map, and heights between the grid's points are blended in straight lines.
+- A run is made of steps, which each go up to a metre down the map. A step meets the ground along the straight line between its ends.
 - The clock drops what's below a hundredth. A section's time is the difference between two readings, and the gap is the aimer's reading less the planner's.
 - Numbers in a course are rounded to three places. Heights are from -10000 to 10000 m.
 - The picture replaces a file of the same name, unless that's the course itself.

@@ -1,7 +1,7 @@
 // How a skier moves. A run is a chain of steps, each a circular arc to a level a little further
 // down the map.
 import ./course { Course, Skis }
-import ./slope { Distance, Slope, in_metres, metre }
+import ./slope { Distance, Place, Slope, in_metres, metre }
 
 pub const gravity = 9.81
 const snow_friction = 0.06
@@ -107,24 +107,32 @@ fn after_skidding(skis: Skis, turn: Turn, speed: Speed) -> Speed {
 }
 
 // What a step would do on skis that could carve any turn. The speed is 0 if the skier stops.
-data Glide { speed: Speed, metres: F64 }
+data Glide { speed: Speed, seconds: F64 }
 
 // This isn't given the skis, so that it can't charge for a skid.
 fn glide(slope: Slope, skier: Skier, turn: Turn, x: Distance) -> Glide {
-  drop = slope.height(skier.x, skier.y) - slope.height(x, skier.y + turn.descent)
-  on_map = turn.length()
-  metres = (on_map * on_map + drop * drop).sqrt()
-  squared = skier.metres_a_second() * skier.metres_a_second()
+  (length, curvature) = (turn.length(), turn.curvature())
+  var speed = skier.metres_a_second(), seconds = 0.0
+  slope.follow(Place { x: skier.x, y: skier.y }, Place { x, y: skier.y + turn.descent }, piece => {
+    if speed == 0.0 { return }
+    on_map = length * piece.share
+    metres = (on_map * on_map + piece.drop * piece.drop).sqrt()
 
-  // The snow carries the skier's weight and the force of the turn, and rubs in proportion.
-  weight = gravity * on_map / metres
-  turning = squared * turn.curvature()
-  friction = snow_friction * (weight * weight + turning * turning).sqrt()
-  energy = (squared + 2.0 * (gravity * drop - friction * metres)) / (1.0 + 2.0 * air_drag * metres)
-  if energy <= 0.0 { return Glide { speed: 0, metres } }
+    // The snow carries the skier's weight and the force of the turn, and rubs in proportion. Each
+    // force is multiplied here by the distance that it acts over.
+    weight = gravity * on_map
+    turning = speed * speed * curvature * metres
+    friction = snow_friction * (weight * weight + turning * turning).sqrt()
+    gain = 2.0 * (gravity * piece.drop - friction)
+    next = max((speed * speed + gain) / (1.0 + 2.0 * air_drag * metres), 0.0).sqrt()
+    seconds += 2.0 * metres / (speed + next)
+    speed = next
+  })
 
-  speed = (energy.sqrt() * 1e6).to_int(low: 0) else panic("the slope's heights limit the speed")
-  Glide { speed, metres }
+  Glide {
+    speed: (speed * 1e6).to_int(low: 0) else panic("the slope's heights limit the speed"),
+    seconds,
+  }
 }
 
 // Why a skier can't go on.
@@ -177,7 +185,8 @@ pub fn step(course: Course, skier: Skier, heading: Heading, descent: Descent) ->
   speed = after_skidding(course.skis, turn, carved.speed)
   if speed == 0 { return :halted(:stopped) }
 
-  seconds = 2.0 * carved.metres / (F64(skier.speed + speed) / 1e6)
+  // What a skid wastes is lost evenly over the step, which lowers its mean speed.
+  seconds = carved.seconds * F64(skier.speed + carved.speed) / F64(skier.speed + speed)
   taken = (seconds * 1e6).round().to_int(low: 0) else panic("a skier who moves arrives")
   :moved(Skier { x, y: skier.y + descent, heading, speed, time: skier.time + taken })
 }

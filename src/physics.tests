@@ -154,9 +154,8 @@ test "on bumpy ground, each step of any line agrees with a plain model" (
     lost_in_skids += plain.seconds * plain.wasted
   }
 
-  // A step cuts across any crease in the ground, so times are compared over the whole run. The
-  // clock spreads a skid's loss over its step, which takes a little longer than losing it at the
-  // end.
+  // The clock spreads a skid's loss over its step, which takes a little longer than losing it at
+  // the end.
   expect 0.99 * seconds < F64(points[16].time) / 1e6 < 1.01 * seconds + lost_in_skids
 }
 

@@ -19,8 +19,18 @@ pub data Slope { width: Extent, length: Extent, columns: Size, rows: Size, heigh
 pub fn Slope.height(self, x: Distance, y: Distance) -> F64 {
   require x <= @width, y <= @length
 
-  (column, across) = locate(x, @width, @columns)
-  (row, down) = locate(y, @length, @rows)
+  @height_on_grid(in_cells(x, @width, @columns), in_cells(y, @length, @rows))
+}
+
+// Returns a position in grid cells, so that it's whole on each grid line.
+fn in_cells(position: Distance, extent: Extent, points: Size) -> F64 {
+  F64(position * (points - 1)) / F64(extent)
+}
+
+fn Slope.height_on_grid(self, x: F64, y: F64) -> F64 {
+  // The far edges belong to the last cells.
+  (column, row) = (x.to_int_clamped(0, @columns - 2), y.to_int_clamped(0, @rows - 2))
+  (across, down) = (x - F64(column), y - F64(row))
   above = row * @columns + column
   below = above + @columns
   blend(
@@ -30,11 +40,57 @@ pub fn Slope.height(self, x: Distance, y: Distance) -> F64 {
   )
 }
 
-// Returns the grid cell that holds a position, and how far through the cell it is, from 0 to 1.
-fn locate(position: Distance, extent: Extent, points: Size) -> (Int, F64) {
-  scaled = position * (points - 1)
-  cell = min(scaled / extent, points - 2)  // The far edge belongs to the last cell.
-  (cell, F64(scaled - cell * extent) / F64(extent))
+pub data Place { x: Distance, y: Distance }
+
+// A part of a way over which the ground is as good as straight: its share of the whole way, and
+// how many metres it drops.
+pub data Piece { share: F64, drop: F64 }
+
+// Visits the ground along the straight way between two places, piece by piece.
+pub fn Slope.follow(self, from: Place, to: Place, visit: fn(Piece)) {
+  require from.x <= @width, to.x <= @width, from.y <= @length, to.y <= @length
+
+  var across = Axis.new(in_cells(from.x, @width, @columns), in_cells(to.x, @width, @columns))
+  var down = Axis.new(in_cells(from.y, @length, @rows), in_cells(to.y, @length, @rows))
+  var done = 0.0, height = @height_on_grid(across.from, down.from)
+  while done < 1.0 {
+    end = min(min(across.next_line, down.next_line), 1.0)
+    middle = (done + end) / 2.0
+    middle_height = @height_on_grid(across.at(middle), down.at(middle))
+    end_height = @height_on_grid(across.at(end), down.at(end))
+    cut_arch(end - done, height - end_height, middle_height - (height + end_height) / 2.0, visit)
+
+    across.pass(end)
+    down.pass(end)
+    done = end
+    height = end_height
+  }
+}
+
+// Within a cell, the ground along a straight way is a parabola, whose middle is `bulge` above the
+// line between its ends. The pieces follow it to a millimetre, unless it bulges by over a metre.
+fn cut_arch(share: F64, drop: F64, bulge: F64, visit: fn(Piece)) {
+  count = 1 + (bulge.abs() * 1000.0).sqrt().to_int_clamped(0, 31)
+  each = 1.0 / F64(count)
+  for i in 0..count {
+    rise = 4.0 * bulge * each * (1.0 - each * F64(2 * i + 1))
+    visit(Piece { share: share * each, drop: drop * each - rise })
+  }
+}
+
+// A way's progress across or down the grid, in cells. `next_line` is the share of the way at which
+// it next meets a grid line, and is infinite if it runs along them.
+data Axis { from: F64, to: F64, next_line: F64 }
+
+fn Axis.new(from: F64, to: F64) -> Axis {
+  line = if to > from { from.floor() + 1.0 } else { from.ceil() - 1.0 }
+  Axis { from, to, next_line: ((line - from) / (to - from)).abs() }
+}
+
+fn Axis.at(self, share: F64) -> F64 { blend(@from, @to, share) }
+
+fn Axis.pass(edit self, share: F64) {
+  if @next_line <= share { @next_line += 1.0 / (@to - @from).abs() }
 }
 
 pub fn blend(from: F64, to: F64, share: F64) -> F64 { from + (to - from) * share }
@@ -47,4 +103,18 @@ test "heights are exact at the grid's points, and blended between them" {
   expect slope.height(20 * metre, 40 * metre) == 2.0
   expect slope.height(5 * metre, 0) == 9.0
   expect slope.height(15 * metre, 20 * metre) == 6.0
+}
+
+test "a way is cut at each grid line, and goes over a crest in the middle of a cell" {
+  heights: List<F64> = [0.0, 4.0, 0.0, 4.0, 0.0, 0.0]
+  slope = Slope { width: 2 * metre, length: metre, columns: 3, rows: 2, heights }
+  var pieces = List<Piece>(), climb = 0.0
+  slope.follow(Place { x: 2 * metre, y: 0 }, Place { x: 0, y: 0 }, piece => pieces.push(piece))
+  expect pieces == [Piece { share: 0.5, drop: -4.0 }, Piece { share: 0.5, drop: 4.0 }]
+
+  slope.follow(Place { x: 0, y: 0 }, Place { x: metre, y: metre }, piece => {
+    climb += max(-piece.drop, 0.0)
+  })
+
+  expect climb == 2.0
 }
