@@ -30,6 +30,15 @@ test "within 20 cm of a pole is a straddle" {
   expect judge_straight_run(clear).outcome is :finished(_)
 }
 
+// He's 30 cm from the pole when he's level with it, and 13 cm from it a moment before or after.
+test "a skier who cuts across the hill can straddle a pole that he's clear of when level with it" {
+  open = even_course(8, 4.0)
+  traverse = track.ski(open, (_, _, _) => 900_000)
+  (side, offset) = each((Side.right, -300), (Side.left, 300))
+  pole = Gate { x: traverse.points[6].x + offset, y: 6000, side }
+  expect judge(Course { ..open, gates: [pole] }, traverse).outcome == missed(0, :straddled)
+}
+
 test "a skier who halts misses the next gate, or else the finish" {
   gates = [gate(19, 2, :right), gate(19, 20, :right)]
   expect judge_straight_run(even_course(30, 0.0, gates)).outcome == missed(1, :halted(:stopped))
