@@ -1,3 +1,4 @@
+import random
 import ./course { Side }
 import ./samples { even_course, gate }
 
@@ -48,4 +49,53 @@ test "a skier who halts misses the next gate, or else the finish" {
   steep = even_course(50, 40.0)
   expect judge(steep, track.ski(steep, (_, _, _) => 800_000)).outcome
     == missed(0, :halted(:left_slope))
+}
+
+// Walks each arc of a track in short, straight pieces, and returns how many millimetres from the
+// pole it comes. It shares no code with the physics or the referee.
+fn closest_approach(line: Track, pole: Gate) -> F64 {
+  pieces = 1000
+  var closest = F64.infinity()
+  for i in 1..line.points.size {
+    (before, after) = (line.points[i - 1], line.points[i])
+    down = F64(after.y - before.y) / F64(pieces)
+    var x = F64(before.x - pole.x), y = F64(before.y - pole.y)
+    for piece in 0..pieces {
+      turned = F64(after.heading - before.heading) * (F64(piece) + 0.5) / F64(pieces)
+      sine = (F64(before.heading) + turned) / 1e6
+      x += down * sine / (1.0 - sine * sine).sqrt()
+      y += down
+      closest = min(closest, F64.hypot(x, y))
+    }
+  }
+
+  closest
+}
+
+test "however he skis, it's a straddle just when his track comes within 20 cm of the pole" (
+  seed: u64,
+) {
+  var rng = random.new(seed)
+  skis = course.Skis { carving_radius: 1000 + rng.below(3000), waste: 1 }
+  wishes = List.filled_by(6, _ => rng.below(2_400_000) - 1_200_000)
+
+  // A gate at any level makes a step end there, which may be very near the start or the finish.
+  level = Gate { x: 0, y: 1 + rng.below(3999), side: :right }
+  open = Course { ..even_course(4, 4.0, [level]), skis }
+  line = track.ski(open, (number, _, _) => wishes[number])
+  skier = line.at_level(level.y) else panic("he can't halt on so short and steep a slope")
+  for _ in 0..8 {
+    pole = Gate { ..level, x: skier.x + rng.below(1600) - 800 }
+    outcome = judge(Course { ..open, gates: [pole] }, line).outcome
+
+    // Places are whole millimetres, so what's within one of the limit could go either way.
+    closest = closest_approach(line, pole)
+    if closest < 199.0 {
+      expect outcome == missed(0, :straddled)
+    } else if closest > 201.0 and skier.x < pole.x {
+      expect outcome == missed(0, :wrong_side)
+    } else if closest > 201.0 {
+      expect outcome is :finished(_)
+    }
+  }
 }

@@ -6,10 +6,11 @@ import subprocess
 from functools import cache
 from pathlib import Path
 
-from viewer import Picture, frames
+from viewer import Picture, frames, numbers
 
 PAUSE_BEFORE = 1.0
 PLACE_ERROR = 0.0051  # A skier's places are written to a centimetre.
+TRACK_ERROR = 0.01  # So are a track's, both across and down, and its curves are nearly arcs.
 ROLES = ("planner", "aimer")
 EXAMPLES = Path(__file__).parent.parent / "examples"
 
@@ -125,11 +126,26 @@ class Race:
         level = self.levels[checkpoint] + 1e-3
         return [(time, place) for time, place in zip(*self.steps(role)) if place.imag < level][-1]
 
+    # How near a skier's drawn track comes to a gate's pole.
+    def closest(self, role, gate):
+        points, pole = points_of(self.picture.by_id[role + "-track"]), self.poles[gate]
+        return min(
+            abs((1 - t) ** 2 * start + 2 * t * (1 - t) * corner + t**2 * end - pole)
+            for start, corner, end in zip(points[::2], points[1::2], points[2::2])
+            if start.imag - 1 < pole.imag < end.imag + 1
+            for t in (i / 200 for i in range(201))
+        )
+
     # Just before and after anything should change, and the two ends of the loop.
     def moments(self):
         times = {self.arrival(role, i)[0] for role in ROLES for i in range(len(self.levels))}
         ends = [-PAUSE_BEFORE, self.picture.seconds - PAUSE_BEFORE - 1e-3]
         return sorted(ends + [time + offset for time in times | {0} for offset in (-1e-3, 1e-3)])
+
+
+def points_of(path):
+    parts = numbers(path.get("d"))
+    return [complex(x, y) for x, y in zip(parts[::2], parts[1::2])]
 
 
 def is_near(a, b):

@@ -4,8 +4,7 @@ import cmath
 import math
 import re
 
-from races import PLACE_ERROR, ROLES, check_each, is_near
-from viewer import numbers
+from races import PLACE_ERROR, ROLES, TRACK_ERROR, check_each, is_near, points_of
 
 # Over steps of a metre, the error in the places puts a turn's curvature out by up to 0.02 a metre.
 CURVATURE_ERROR = 0.021
@@ -23,6 +22,7 @@ def passes_gates_at_printed_times(race):
             if number < len(race.poles):
                 room = (places[i] - race.poles[number]).real * race.open_sides[number]
                 assert room > 0.2 - PLACE_ERROR, (role, number)
+                assert race.closest(role, number) > 0.2 - TRACK_ERROR, (role, number)
 
 
 def every_view_agrees(race):
@@ -45,11 +45,6 @@ def every_view_agrees(race):
                 assert track.stroke == color and is_near(view.metres(track, feet), feet)
                 assert top_left.real <= 0 and bottom_right.real >= race.width
                 assert is_near(top_left.imag, 0) and is_near(bottom_right.imag, feet.imag)
-
-
-def points_of(path):
-    parts = numbers(path.get("d"))
-    return [complex(x, y) for x, y in zip(parts[::2], parts[1::2])]
 
 
 def tracks_follow_skiers(race):
