@@ -17,7 +17,7 @@
 8. Nobody gets over ground that he hasn't the speed to climb, however narrow it is.
 
 ## Other rules
-- A skier within 20 cm of a pole, on either side, has straddled it, and that's a miss.
+- A skier whose track comes within 20 cm of a pole, from any direction, has straddled it, and that's a miss. It's marked where he's level with the pole.
 - The aimer aims half a metre beside each pole, so a gate needs that much slope on its open side. He turns as hard as he can until he points there, and goes straight down after the last gate.
 - A skier who misses a gate skis on in the picture, but gets no more times. One who runs out of speed or leaves the slope misses the next gate, or the finish.
 - If no line is found, the table and the picture still show the attempt that got furthest. That's the one that passed most gates, and of those, the one that got furthest down toward the next.

@@ -1,7 +1,7 @@
 // What the coach sets: the slope, the gates and the skis.
-import ./slope { Distance, Slope, metre }
+import ./slope { Distance, Place, Slope, metre }
 
-// A skier has to be this far from a pole, to have both skis on one side of it.
+// A skier has to keep this far from a pole, to have both skis on one side of it.
 pub const clearance = 200
 
 // A skier who aims at a gate aims this far to the side of its pole.
@@ -12,6 +12,8 @@ pub type Side = left | right
 
 // A turning pole, and the side to pass it on.
 pub data Gate { x: Distance, y: Distance, side: Side }
+
+pub fn Gate.pole(self) -> Place { Place { x: @x, y: @y } }
 
 // Returns how far `x` is from the pole, which is negative on the wrong side.
 pub fn Gate.room(self, x: Distance) -> Int {

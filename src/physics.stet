@@ -84,6 +84,37 @@ pub fn Turn.length(self) -> F64 {
   (across * across + down * down).sqrt() * (1.0 + @half_tangent() * @half_tangent() / 6.0)
 }
 
+// Whether the arc of a step comes nearer to a place on the map than `reach` millimetres.
+pub fn comes_within(before: Skier, after: Skier, place: Place, reach: Int) -> Bool {
+  if place.y <= before.y - reach or place.y >= after.y + reach { return false }
+  (from, to) = (before.offset_to(place), after.offset_to(place))
+  distance = if from.ahead > 0.0 and to.ahead < 0.0 {
+    // The place is beside the arc. This is its distance from the arc's circle, in a form that also
+    // holds for a straight step, whose circle has no centre.
+    bend = (sine(after.heading) - sine(before.heading)) / F64(after.y - before.y)
+    (bend * from.squared() - 2.0 * from.aside).abs()
+      / (1.0 + F64.hypot(bend * from.ahead, 1.0 - bend * from.aside))
+  } else {
+    min(from.squared(), to.squared()).sqrt()
+  }
+
+  distance.round() < F64(reach)
+}
+
+// Where a place is from a skier, in millimetres. `aside` is toward the side that a positive
+// curvature turns him to.
+data Offset { ahead: F64, aside: F64 }
+
+fn Offset.squared(self) -> F64 { @ahead * @ahead + @aside * @aside }
+
+fn Skier.offset_to(self, place: Place) -> Offset {
+  (across, down) = (F64(place.x - @x), F64(place.y - @y))
+  Offset {
+    ahead: across * sine(@heading) + down * cosine(@heading),
+    aside: across * cosine(@heading) - down * sine(@heading),
+  }
+}
+
 // The part of the turn that the skis couldn't carve.
 pub fn Turn.skidded_degrees(self, skis: Skis) -> F64 {
   if not @is_skidded(skis) { return 0.0 }

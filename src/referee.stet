@@ -34,15 +34,23 @@ spec fn is_through(skier: Skier, gate: Gate) -> Bool {
   }
 }
 
-spec fn passes(track: Track, gate: Gate) -> Bool {
-  any skier in track.points { is_through(skier, gate) }
+// No step comes within 20 cm of the pole, whether above it, beside it or below it.
+spec fn keeps_clear(track: Track, gate: Gate) -> Bool {
+  every i in 1..track.points.size {
+    not physics.comes_within(track.points[i - 1], track.points[i], gate.pole(), 200)
+  }
 }
 
-// A straddle and a wrong side are seen level with the pole. A halt is the track's own.
+spec fn passes(track: Track, gate: Gate) -> Bool {
+  keeps_clear(track, gate) and any skier in track.points { is_through(skier, gate) }
+}
+
+// A straddle and a wrong side are seen at the pole. A halt is the track's own.
 spec fn is_true_reason(course: Course, track: Track, miss: Miss) -> Bool {
   gate = course.gates.get(miss.gate) else return miss.fault is :halted(halt) and track.halt == halt
   match miss.fault {
-    :straddled => any skier in track.points { skier.y == gate.y and (skier.x - gate.x).abs() < 200 }
+    :straddled => not keeps_clear(track, gate)
+      or any skier in track.points { skier.y == gate.y and (skier.x - gate.x).abs() < 200 }
     :wrong_side =>
       passes(track, Gate { ..gate, side: if gate.side == :left { :right } else { :left } })
     :halted(halt) => track.halt == halt and every skier in track.points { skier.y != gate.y }
@@ -89,7 +97,8 @@ pub fn judge(course: Course, track: Track) -> Verdict {
   var splits = List<Hundredths>()
   for number, gate in course.gates {
     skier = track.at_level(gate.y) else return verdict(never_reached(track, number), splits)
-    if fault_at(gate, skier) is some(fault) {
+    found: Fault? = if ever_touches(track, gate) { :straddled } else { fault_at(gate, skier) }
+    if found is some(fault) {
       return verdict(:missed(Miss { gate: number, fault }), splits)
     }
 
@@ -103,8 +112,26 @@ pub fn judge(course: Course, track: Track) -> Verdict {
   verdict(:finished(time), splits)
 }
 
+// Whether a step spoils a run at this gate, as `judge` would find.
+pub fn is_spoiled_by(gate: Gate, before: Skier, after: Skier) -> Bool {
+  after.y == gate.y and fault_at(gate, after) is not none or touches(gate, before, after)
+}
+
+// A skier who crosses the hill is closest to a pole before or after he's level with it.
+fn touches(gate: Gate, before: Skier, after: Skier) -> Bool {
+  physics.comes_within(before, after, gate.pole(), clearance)
+}
+
+fn ever_touches(track: Track, gate: Gate) -> Bool {
+  for i in 1..track.points.size {
+    if touches(gate, track.points[i - 1], track.points[i]) { return true }
+  }
+
+  false
+}
+
 // Judges a skier who's level with the gate.
-pub fn fault_at(gate: Gate, skier: Skier) -> Fault? {
+fn fault_at(gate: Gate, skier: Skier) -> Fault? {
   room = gate.room(skier.x)
   if room >= clearance { none } else if room > -clearance { :straddled } else { :wrong_side }
 }
@@ -125,6 +152,7 @@ pub proof fn gates_are_passed_in_order(course: Course, track: Track, gate: Size,
 // A skier who was never at fault beside a pole, and whom the physics never halted, gets a time.
 pub proof fn clean_run_is_timed(course: Course, line: Track) {
   require track.is_skied_on(course, line), line.halt is none
+  require every gate in course.gates { keeps_clear(line, gate) }
   require every gate in course.gates, skier in line.points {
     if skier.y == gate.y { is_through(skier, gate) }
   }

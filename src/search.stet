@@ -5,7 +5,7 @@
 // each way of trading time for speed. Nobody is dropped for being behind a skier who's somewhere
 // else, so one who gives up time to turn early is still there when it pays off.
 import ./aimer
-import ./course { Course, Gate }
+import ./course { Course, Gate, clearance }
 import ./physics { Descent, Heading, Skier, sideways }
 import ./referee
 import ./slope { in_metres, metre }
@@ -86,20 +86,17 @@ pub fn sweep(course: Course, focus: Focus, resolution: Resolution) -> Track {
 
 // Offers `cells` every legal step that the crowd tries.
 fn advance(course: Course, crowd: [Racer], stretch: Stretch, edit cells: Cells) {
-  y = crowd[0].skier.y + stretch.descent
-  remaining = in_metres(course.slope.length - y)
+  top = crowd[0].skier.y
+  bottom = top + stretch.descent
+  remaining = in_metres(course.slope.length - bottom)
+  nearby = course.gates.filter(gate => top - clearance < gate.y < bottom + clearance)
   turns = turns_to_try(course, stretch.descent)
   for parent, racer in crowd {
     from = racer.skier
     for wanted in turns.map(turn => from.heading + turn) + cells.headings_to_try() {
       heading = physics.turn_toward(course.skis, from.heading, wanted, stretch.descent)
       :moved(skier) = physics.step(course, from, heading, stretch.descent) else continue
-      if course.gates.get(stretch.gate) is some(gate)
-          and gate.y == y
-          and referee.fault_at(gate, skier) is not none {
-        continue
-      }
-
+      if nearby.any(gate => referee.is_spoiled_by(gate, from, skier)) { continue }
       cells.offer(Racer { skier, parent: u16(parent) }, remaining)
     }
   }

@@ -1,3 +1,4 @@
+import ./race
 import ./samples { even_course, gate }
 
 fn wide_sweep(course: Course) -> Track { sweep(course, around_gates(course, 3 * metre), 16) }
@@ -10,16 +11,28 @@ fn quickest_by_trying_all(course: Course, skier: Skier) -> Int? {
     .filter_map(turn => {
       heading = try Heading.of(skier.heading + turn)
       :moved(next) = physics.step(course, skier, heading, metre) else return none
+      if course.gates.any(each => physics.comes_within(skier, next, each.pole(), 200)) {
+        return none
+      }
+
       quickest_by_trying_all(course, next)
     })
     .min()
 }
 
-test "on a tiny course, a sweep is as quick as trying every sequence of turns" {
-  course = even_course(8, 3.0, [gate(each(20, 21), 3, :right), gate(each(20, 21), 7, :left)])
-  line = sweep(course, around_gates(course, metre), 32)
-  quickest = quickest_by_trying_all(course, physics.at_start(course)) else panic("there's a way")
-  expect referee.judge(course, line).outcome is :finished(time) and time <= quickest / 10_000
+// A coarser sweep can drop the quickest line for one in the same cell that's briefly ahead.
+test "on a tiny course, the search is as quick as trying every sequence of turns" {
+  course = even_course(8, 3.0, [gate(each(20, 21), 3, :right), gate(each(20, 21, 22), 7, :left)])
+  line = sweep(course, around_gates(course, metre), 64)
+  planned = race.hold(course).planner.verdict.outcome
+  if quickest_by_trying_all(course, physics.at_start(course)) is some(quickest) {
+    expect referee.judge(course, line).outcome is :finished(_) and line.end().time <= quickest
+    expect planned is :finished(time) and time <= quickest / 10_000
+  } else {
+    // Every sequence that gets round both of these poles straddles one of them. The search has
+    // finer turns, and still gets through.
+    expect course.gates == [gate(21, 3, :right), gate(20, 7, :left)] and planned is :finished(_)
+  }
 }
 
 test "a sweep goes round a mound that stops a straight run" {

@@ -1,6 +1,6 @@
 #!/usr/bin/env -S python3 -B
 # Plays the built program's pictures, and judges the gates, the start, the finish and the crosses.
-from races import PLACE_ERROR, ROLES, check_each, is_near
+from races import ROLES, TRACK_ERROR, check_each, is_near
 from viewer import numbers
 
 RED = "#d92d20"
@@ -71,8 +71,11 @@ def each_miss_looks_as_it_is_named(race):
         _, place = race.arrival(role, i)
         if is_near(place.imag, race.levels[i]):
             room = (place - race.poles[i]).real * race.open_sides[i]
-            assert room < 0.2 + PLACE_ERROR
-            assert reason == ("straddled the pole" if room > -0.2 else "wrong side of the pole")
+            if reason == "straddled the pole":
+                assert race.closest(role, i) < 0.2 + TRACK_ERROR
+            else:
+                assert reason == "wrong side of the pole" and room <= -0.2
+                assert race.closest(role, i) > 0.2 - TRACK_ERROR
         else:
             is_at_edge = min(place.real, race.width - place.real) < 1
             assert reason == ("left the slope" if is_at_edge else "ran out of speed")
