@@ -3,6 +3,7 @@
 import cmath
 import math
 import re
+from itertools import pairwise
 
 from races import PLACE_ERROR, ROLES, TRACK_ERROR, check_each, is_near, points_of
 
@@ -70,13 +71,29 @@ def balancing_lean(speed, curvature):
     return max(-62, min(62, math.degrees(math.atan(speed**2 * curvature / 9.81))))
 
 
+# A drawn track's heading at each place, which is from the corner before it to the one after.
+def headings_of(path):
+    points = points_of(path)
+    corners = [points[0], *points[1::2], points[-1]]
+    return [heading(after - before) for before, after in pairwise(corners)]
+
+
+# Along an arc, the heading's sine changes by the descent times the curvature.
+def curvature_of(start, end, chord):
+    return (math.sin(math.radians(end)) - math.sin(math.radians(start))) / chord.imag
+
+
 def skiers_lean_into_turns(race):
     for role in ROLES:
         clock, places = race.steps(role)
+        headings = headings_of(race.picture.by_id[role + "-track"])
         for i in range(1, len(places) - 1):
             before, after = places[i] - places[i - 1], places[i + 1] - places[i]
             distance = abs(before) + abs(after)
-            curvature = math.radians(heading(after) - heading(before)) / (distance / 2)
+            curvature = (
+                curvature_of(headings[i - 1], headings[i], before)
+                + curvature_of(headings[i], headings[i + 1], after)
+            ) / 2
             speed = distance / (clock[i + 1] - clock[i - 1])
             camera = race.at(clock[i]).cameras[role]
             parts = camera.within(role + "-figure")
@@ -94,7 +111,7 @@ def skiers_lean_into_turns(race):
             # A skid swings the skis up to 35 degrees further into the turn, and throws snow out.
             [skis] = [part for part in parts if part.tag == "ellipse"]
             pointing = heading(camera.metres(skis, 1j) - places[i])
-            swing = pointing - (heading(before) + heading(after)) / 2
+            swing = pointing - headings[i]
             assert -8 < swing * math.copysign(1, curvature) < 35 + 8, (role, i)
             snow = [part for part in parts if (part.tag, part.fill) == ("circle", "#fff")]
             thrown = (camera.metres(snow[0], snow[0].number("cx")) - places[i]).real if snow else 0
