@@ -7,7 +7,7 @@
     tmp/main examples/hairpin.txt -o hairpin.svg        # the aimer misses gate 5
     tmp/main examples/club-hill.txt --carve 14 --skid 1 # the same course on other skis
 
-It exits with 0 if a line was found, 1 if none was, 2 for a mistake in the input, and 3 if the output couldn't be written. A usual course takes a second or two, and the longest allowed takes over a minute.
+It exits with 0 if a line was found, 1 if none was, 2 for a mistake in the input, and 3 if the output couldn't be written. A usual course takes two or three seconds, and the longest allowed takes a few minutes.
 
 ## Writing a course
 
@@ -22,15 +22,15 @@ It exits with 0 if a line was found, 1 if none was, 2 for a mistake in the input
     heights 4 3.5 4.5   # rows and columns are evenly spaced, with at least two of each
     heights 0 0 0       # the row at the finish
 
-Distances and heights are in metres. Left and right are as seen from the finish, looking up the hill, as in the picture. List the gates from the top down. The finish is the slope's whole bottom edge.
+Distances and heights are in metres. Left and right are as seen from the finish, looking up the hill, as in the picture. List the gates from the top down. The finish is the slope's whole bottom edge. A `#` begins a comment, even in the name.
 
 ## What's proved
 
 The proofs cover every race that runs to its end. They don't rule out a crash.
 
-- A run gets a finishing time only if it passed every gate in order, at least 20 cm from the pole on the correct side. A skier who does that and gets to the finish line always gets one.
+- A run gets a finishing time only if it passed every gate in order, on the correct side, and no step of it came within 20 cm of a pole. A skier who does that and gets to the finish line always gets one. That he's 20 cm clear when level with the pole is proved outright, but measuring the distance from the rest of a step is only tested.
 - Otherwise the gate that's named was really missed, and is the first that was. A straddle or a wrong side is what the track shows at that pole, and a skier is only said to have stopped or left the slope if his track ends that way. Putting the miss into words is only tested.
-- Both timed runs begin at the course's start, and each of their points is one step from the one before, on that course's snow and skis. No step jumps over a gate. A run ends above the finish only where some turn that the skis can make would halt the skier. Both have the same referee. How far and how fast a step goes is only tested.
+- Both timed runs begin at the course's start, and each of their points is one step from the one before, on that course's snow and skis. No step jumps over a gate. A run ends above the finish only where some turn that the skis can make would halt the skier. Both have the same referee. How far and how fast a step goes, and whether he can climb the ground on the way, are only tested.
 - In both timed runs, a step that turns more tightly than the carving limit ends slower than it would have if it were carved, and a step within the limit loses nothing to skidding. No skis leave a turn faster than a pair that can carve it. Tightness is judged by the change of heading. That the skier's place follows his heading, and how much a skid loses, are only tested.
 - Each split is the clock's reading at its gate in whole hundredths. No section time is negative, and they add up exactly to each split and to the finishing time. Printing them is only tested.
 - If the aimer finishes, so does the planner, in no more time. That's because the aimer's line is one of those that the planner chooses from. Where the aimer points his skis is only tested.
@@ -39,11 +39,12 @@ The proofs cover every race that runs to its end. They don't rule out a crash.
 
 ## What's only tested
 
-- The motion, against the exact solution for a straight run, a circle, the speed of a free fall, and a plain model of each step on bumpy ground.
-- The search, against trying every sequence of turns on tiny courses, and against lines that are known to exist. It isn't sure to find the very quickest line, or a very narrow way through.
+- The motion, against the exact solution for a straight run, a circle, the speed of a free fall, and a plain model of each step on bumpy ground, including bumps that are smaller than a step.
+- Straddles, against walking the whole track and measuring to the pole.
+- The search, against trying every sequence of turns on tiny courses, and against lines that are known to exist. It isn't sure to find the very quickest line, or a narrow way through, so "no line was found" doesn't mean that there is none.
 - Reading a course, and printing the table.
-- The picture. The scripts in test/ play the saved SVG on eight courses, which between them end in a win and in every kind of miss, and judge it against the course and the printed table. They use a small viewer of their own, test/viewer.py, and not a browser.
-  - test/skiers.py follows each skier's place, time, lean, skis, spray and track, and checks that the map and both cameras agree.
+- The picture. The scripts in test/ play the saved SVG on nine courses, which between them end in a win and in every kind of miss, and judge it against the course and the printed table. They use a small viewer of their own, test/viewer.py, and not a browser.
+  - test/skiers.py follows each skier's place, time, lean, skis, spray and track, and checks that he keeps clear of the poles and that the map and both cameras agree.
   - test/scoreboard.py reads each camera's times and the gap chart, just before and after each gate.
   - test/markers.py checks the poles, flags, start and finish, and where and when a miss is marked.
 - That odd courses don't crash it. Indexes and arithmetic are checked at run time, and so is the order of a course's gates. slow/largest.sh runs the largest course through the program that `PROGRAM` names.
