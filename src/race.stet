@@ -63,6 +63,9 @@ pub fn hold(course: Course, effort: Effort = 32) -> Race {
   for sweep in wide_sweeps {
     invariant track.is_skied_on(course, best.track)
 
+    // This spares the proof a long search.
+    invariant if best.verdict.outcome is :missed(_) { gets_as_far(course, best, simple) }
+
     found = wide_attempt(course, sweep, effort)
     best = better_of(course, best, found)
     if found.verdict.outcome is :finished(_) { break }
