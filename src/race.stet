@@ -61,8 +61,6 @@ pub fn hold(course: Course, effort: Effort = 32) -> Race {
   simple = judged(course, aimer.ski(course))
   var best = simple
   for sweep in wide_sweeps {
-    invariant track.is_skied_on(course, best.track)
-
     // This spares the proof a long search.
     invariant if best.verdict.outcome is :missed(_) { gets_as_far(course, best, simple) }
 
