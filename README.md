@@ -7,7 +7,7 @@
     tmp/main examples/hairpin.txt -o hairpin.svg        # the aimer misses gate 5
     tmp/main examples/club-hill.txt --carve 14 --skid 1 # the same course on other skis
 
-It exits with 0 if a line was found, 1 if none was, 2 for a mistake in the input, and 3 if the output couldn't be written. A usual course takes two or three seconds, and the longest allowed takes a few minutes.
+It exits with 0 if a line was found, 1 if none was, 2 for a mistake in the input, and 3 if the output couldn't be written. The search gives up after three wide sweeps and can overlook a very narrow way through, so 1 doesn't mean that there is no line. A usual course takes two or three seconds, and the longest allowed takes a few minutes.
 
 ## Writing a course
 
@@ -23,6 +23,10 @@ It exits with 0 if a line was found, 1 if none was, 2 for a mistake in the input
     heights 0 0 0       # the row at the finish
 
 Distances and heights are in metres. Left and right are as seen from the finish, looking up the hill, as in the picture. List the gates from the top down. The finish is the slope's whole bottom edge. A `#` begins a comment, even in the name.
+
+For `skid`, start from about 0.4. Only the degrees that the skis couldn't carve are charged, but those of each step, which goes up to a metre down the hill, are added up. So a very wasteful skid, of about 8 or more, can stop a skier dead even on a steep slope, like a hockey stop, and his run ends there.
+
+A turn's radius is measured on the map, like every other distance. On a 20 degree slope, the radius on the snow is from 6% less to 13% more than that, and on a steeper one they differ by more.
 
 ## What's proved
 
@@ -41,7 +45,7 @@ The proofs cover every race that runs to its end. They don't rule out a crash.
 
 - The motion, against the exact solution for a straight run, a circle, the speed of a free fall, and a plain model of each step on bumpy ground, including bumps that are smaller than a step.
 - Straddles, against walking the whole track and measuring to the pole.
-- The search, against trying every sequence of turns on tiny courses, and against lines that are known to exist. It isn't sure to find the very quickest line, or a narrow way through, so "no line was found" doesn't mean that there is none.
+- The search, against trying every sequence of turns on tiny courses, and against lines that are known to exist. It isn't sure to find the very quickest line, or a narrow way through.
 - Reading a course, and printing the table.
 - The picture. The scripts in test/ play the saved SVG on nine courses, which between them end in a win and in every kind of miss, and judge it against the course and the printed table. They use a small viewer of their own, test/viewer.py, and not a browser.
   - test/skiers.py follows each skier's place, time, lean, skis, spray and track, and checks that he keeps clear of the poles and that the map and both cameras agree.
