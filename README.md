@@ -1,6 +1,6 @@
 # The Line Through the Gates
 
-`gateline` shows young racers why turning early pays off. It searches for a quick line through a slalom course on uneven ground, and races that skier, the *planner*, against the *aimer*, who points straight at each gate. It prints their section times, and saves an SVG in which both leave tracks and lean into their turns while the gap grows. Open it in a web browser to see it play.
+`gateline` shows young racers why turning early pays off. It searches for a quick line through a slalom course on uneven ground, and races that skier, the *planner*, against the *aimer*, who looks only at the next gate and points his skis to pass 0.3 m from its pole. It prints their section times, and saves an SVG in which both leave tracks and lean into their turns while the gap grows. Open it in a web browser to see it play.
 
     stet build
     tmp/main examples/club-hill.txt                     # saves race.svg
@@ -47,7 +47,7 @@ The proofs cover every race that runs to its end. They don't rule out a crash.
 - Straddles, against walking the whole track and measuring to the pole.
 - The search, against trying every sequence of turns on tiny courses, and against lines that are known to exist. It isn't sure to find the very quickest line, or a narrow way through.
 - Reading a course, and printing the table.
-- The picture. The scripts in test/ play the saved SVG on nine courses, which between them end in a win and in every kind of miss, and judge it against the course and the printed table. They use a small viewer of their own, test/viewer.py, and not a browser.
+- The picture. The scripts in test/ play the saved SVG on ten courses, which between them end in a win and in every kind of miss, and judge it against the course and the printed table. They use a small viewer of their own, test/viewer.py, and not a browser.
   - test/skiers.py follows each skier's place, time, lean, skis, spray and track, and checks that he keeps clear of the poles and that the map and both cameras agree.
   - test/scoreboard.py reads each camera's times and the gap chart, just before and after each gate.
   - test/markers.py checks the poles, flags, start and finish, and where and when a miss is marked.

@@ -22,13 +22,13 @@ const short_results = """
 
                              Planner                    Aimer
                section    time  km/h    section    time  km/h      gap
-  Gate 1          2.48    2.48    23       2.54    2.54    23    +0.06
-  Gate 2          1.59    4.07    32       1.82    4.36    29    +0.29
-  Finish          0.98    5.05    37       1.13    5.49    33    +0.44
+  Gate 1          2.48    2.48    23       2.52    2.52    23    +0.04
+  Gate 2          1.59    4.07    32       1.77    4.29    29    +0.22
+  Finish          0.98    5.05    37       1.12    5.41    33    +0.36
 
   The planner finished in 5.05 s, and skidded through 0 degrees.
-  The aimer finished in 5.49 s, and skidded through 44 degrees.
-  The planner wins by 0.44 s.
+  The aimer finished in 5.41 s, and skidded through 40 degrees.
+  The planner wins by 0.36 s.
 
   """
 
@@ -41,7 +41,7 @@ test "both runs are timed" with scenarios {
 test "the picture is saved as race.svg, or where the coach asks" with scenarios {
   with_course(short, () => {
     expect run_command("course -o short.svg").exit_code == 0
-    expect read_file("short.svg") is some(svg) and svg.contains("The planner wins by 0.44 s.")
+    expect read_file("short.svg") is some(svg) and svg.contains("The planner wins by 0.36 s.")
     expect read_file("race.svg") is none
     expect run_command("course").exit_code == 0
     expect read_file("race.svg") == read_file("short.svg")

@@ -31,9 +31,10 @@ def zigzag(count, offset):
 COURSES = [
     ((EXAMPLES / "club-hill.txt").read_text(), "The planner wins"),
     ((EXAMPLES / "hairpin.txt").read_text(), "The aimer missed gate 5: wrong side"),
-    (course("20 92", zigzag(22, -0.3), ["14 14", "0 0"], "carve 12\nskid 0.3"), "The planner wins"),
+    (course("20 92", zigzag(22, -0.1), ["14 14", "0 0"], "carve 12\nskid 0.3"), "The planner wins"),
     (course("20 23", zigzag(4, 0.2), ["4 4", "0 0"], "carve 4\nskid 0.3"), "straddled"),
-    (course("40 30", ["20 8 left", "31 14 right"], ["9 9", "0 0"]), "aimer missed gate 2: straddled"),
+    (course("40 30", ["20 8 left", "31 14 right"], ["9 9", "0 0"]), "The aimer finished"),
+    (course("40 30", ["20 8 left", "35 14 right"], ["9 9", "0 0"]), "aimer missed gate 2: straddled"),
     (course("16 30", ["10 10 right", "1 11 left"], ["8 8", "0 0"]), "planner missed gate 2: wrong"),
     (course("16 40", ["10 10 right"], ["5 5", "0 0", "6 6"]), "planner missed the finish: ran out"),
     (course("12 24", ["11 8 right", "8 18 left"], ["8 8", "0 0"]), "aimer missed gate 2: left the"),
