@@ -4,8 +4,9 @@ import ./slope { Distance, Place, Slope, metre }
 // A skier has to keep this far from a pole, to have both skis on one side of it.
 pub const clearance = 200
 
-// A skier who aims at a gate aims this far to the side of its pole.
-pub const aiming_room = 500
+// A gate's opening is this far to the side of its pole. It has to be on the slope, and the search
+// looks around it.
+pub const opening_room = 500
 
 // As seen from the finish, looking up the hill.
 pub type Side = left | right
@@ -23,10 +24,10 @@ pub fn Gate.room(self, x: Distance) -> Int {
   }
 }
 
-pub fn Gate.aiming_point(self) -> Int {
+pub fn Gate.opening(self) -> Int {
   match @side {
-    :left => @x - aiming_room
-    :right => @x + aiming_room
+    :left => @x - opening_room
+    :right => @x + opening_room
   }
 }
 
@@ -60,6 +61,6 @@ test "room is measured toward the side to pass on" {
   expect Gate { x: 5000, y: 1, side: :right }.room(4000) == -1000
 }
 
-test "the aiming point clears the pole" (gate: Gate) {
-  if Distance.of(gate.aiming_point()) is some(x) { expect gate.room(x) >= clearance }
+test "the opening clears the pole" (gate: Gate) {
+  if Distance.of(gate.opening()) is some(x) { expect gate.room(x) >= clearance }
 }

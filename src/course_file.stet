@@ -139,7 +139,7 @@ fn read_gate(line: Line, slope: Slope) -> Gate {
   if x > slope.width or y == 0 or y >= slope.length { fail line.mistake(place) }
 
   gate = Gate { x, y, side }
-  if not (0 <= gate.aiming_point() <= slope.width) {
+  if not (0 <= gate.opening() <= slope.width) {
     fail line.mistake("a gate needs half a metre of slope on the side to pass on")
   }
 

@@ -29,7 +29,7 @@ pub fn around_gates(course: Course, spread: Int) -> Focus {
   var marks = List<Mark>(), x: Int = course.start, y = 0
   for stretch in track.stretches(course) {
     if course.gates.get(stretch.gate) is some(gate) {
-      x += (gate.aiming_point() - x) * stretch.descent / (gate.y - y)
+      x += (gate.opening() - x) * stretch.descent / (gate.y - y)
     }
 
     y += stretch.descent
