@@ -21,7 +21,9 @@ expect_text() {
 examples=$(dirname "$0")/../examples
 
 expect_exit 0 "$PROGRAM" "$examples/club-hill.txt"
-expect_text out 'The planner wins by'
+expect_text out 'The planner finished in 17.11 s'
+expect_text out 'The aimer finished in 20.54 s'
+expect_text out 'The planner wins by 3.43 s'
 
 # The sections that are printed add up to the times that are printed.
 tr -d . < out | awk '
