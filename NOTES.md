@@ -1,7 +1,7 @@
 # Notes
 
 ## Open questions about the spec
-None.
+- **May the aimer hold back from a turn, where that keeps him off a pole?** On a steep line he can be level with a pole before he's past it. If the next gate is less than 20 cm lower and the skis carve under about 2.3 m, turning toward it as hard as he can may take him over the pole that he had lined up for. That would break rule 9, so the rule wins, and he holds his heading there (see below). He can't look back at that pole (rule 10), so he also holds it in some such places where the turn would have been safe.
 
 ## Rules that must always hold
 1. A run only gets a finishing time if it passed every gate, in order, on the correct side.
@@ -20,6 +20,7 @@ None.
 - A skier whose track comes within 20 cm of a pole, from any direction, has straddled it, and that's a miss. It's marked where he's level with the pole.
 - Before each step, the aimer wants the heading whose straight line passes 0.3 m from the next pole, on its open side, measured square to that line. If he's within 0.3 m of the pole already, he wants his bearing to it turned by a right angle toward that side. If that's further across the hill than a skier may head, or up it, he wants the limit on that side.
 - He turns toward that heading as hard as he can, and goes straight down after the last gate. If he can't come round in time, he misses.
+- There's one exception to turning as hard as he can. On skis that carve tighter than 3 m, toward a gate that's less than 20 cm below the one before, he doesn't steepen a heading that's already over 50 degrees.
 - The tightest skid has a radius of 3 m, or the carving limit if that's smaller. A turn's radius is measured on the map.
 - A skid wastes a percentage of the speed for each degree turned beyond what the skis could have carved. A waste of 0 is refused, since a tight turn must always cost speed. The degrees of one step are added up, so a very wasteful skid can stop a skier dead, and he doesn't set off again.
 - The search makes three wide sweeps and then gives up, so it can overlook a way that needs the tightest skids and has only centimetres to spare.

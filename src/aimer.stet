@@ -1,11 +1,14 @@
 // The simple skier, who looks one gate ahead and points his skis straight past its pole.
 import math { pi }
-import ./course { Course, Gate }
-import ./physics { Heading, Skier, max_heading, sideways }
+import ./course { Course, Gate, Skis, clearance }
+import ./physics { Descent, Heading, Skier, max_heading, sideways }
+import ./slope { metre }
 import ./track { Stretch, Track }
 
 // His line passes this many millimetres from the pole, measured square to the line.
 const berth = 300.0
+
+const steep_heading = 766_000  // 50 degrees
 
 pub fn ski(course: Course) -> Track {
   track.ski(course, (_, stretch, skier) => aim(course, stretch, skier))
@@ -14,7 +17,8 @@ pub fn ski(course: Course) -> Track {
 // Returns the heading that just clears the next pole, or straight down after the last.
 pub fn aim(course: Course, stretch: Stretch, skier: Skier) -> Heading {
   gate = course.gates.get(stretch.gate) else return 0
-  heading_past(gate, skier)
+  wanted = heading_past(gate, skier)
+  if is_rash(course.skis, stretch.descent, skier.heading, wanted) { skier.heading } else { wanted }
 }
 
 // His bearing to the pole, turned toward the open side. Within his berth, that's by a right angle.
@@ -26,4 +30,11 @@ fn heading_past(gate: Gate, skier: Skier) -> Heading {
   // Up the hill the sine falls again, so the angle is limited before the heading is.
   sine = angle.clamp(-pi / 2.0, pi / 2.0).sin()
   (sine * F64(sideways)).round().to_int_clamped(-max_heading, max_heading)
+}
+
+// On a steep line he can be level with a pole well before he's past it, and a sharp turn further
+// across the hill would then take him over it. That needs a very short step and very tight skis.
+fn is_rash(skis: Skis, descent: Descent, from: Heading, to: Heading) -> Bool {
+  is_steeper = from > steep_heading and to > from or from < -steep_heading and to < from
+  is_steeper and descent < clearance and skis.carving_radius < 3 * metre
 }

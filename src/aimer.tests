@@ -1,6 +1,9 @@
-import ./course { Side }
+import random
+import ./course { Side, Skis }
 import ./physics { cosine, sine }
+import ./referee { Miss }
 import ./samples { even_course, gate }
+import ./slope { Slope, metre }
 
 // How far a skier's straight line passes from a pole, which is negative on the wrong side.
 fn room_on_line(pole: Gate, skier: Skier) -> F64 {
@@ -59,4 +62,89 @@ test "he takes no notice of the gate after next" {
   one = ski(even_course(60, 14.0, [gate(23, 15, :right), gate(12, 30, :left)]))
   other = ski(even_course(60, 14.0, [gate(23, 15, :right), gate(30, 30, :right)]))
   expect one.points[..16] == other.points[..16] and one.points[16] != other.points[16]
+}
+
+// It's so wide and steep that he can cross it at the limit on heading. The start is 100 m across.
+fn wide_course(gates: [Gate], carving_radius: Int) -> Course {
+  even = even_course(24, 24.0, gates)
+  slope = Slope { ..even.slope, width: 200 * metre }
+  Course { ..even, slope, start: 100 * metre, skis: Skis { carving_radius, waste: 1 } }
+}
+
+// Whether he was on his line at the end of a step, while this gate was his next and lay ahead.
+fn has_come_round(course: Course, run: Track, number: Size) -> Bool {
+  pole = course.gates[number]
+  top = if number == 0 { 0 } else { course.gates[number - 1].y }
+  run.points.any(skier => {
+    ahead =
+      F64(pole.x - skier.x) * sine(skier.heading) + F64(pole.y - skier.y) * cosine(skier.heading)
+    top <= skier.y < pole.y and ahead > 0.0 and room_on_line(pole, skier).is_near(300.0, 2.0)
+  })
+}
+
+test "once he has come round to his line, he doesn't straddle, whatever gates follow" (seed: u64) {
+  var rng = random.new(seed)
+  for _ in 0..50 {
+    var gates = List<Gate>(), y = 10 * metre
+    for _ in 0..4 {
+      gates.push(Gate { x: 60 * metre + rng.below(80 * metre), y, side: Side.all[rng.below(2)] })
+      y += 1 + rng.below([100, 300, 4000][rng.below(3)])
+    }
+
+    course = wide_course(gates, metre + rng.below([300, 3000, 30_000][rng.below(3)]))
+    run = ski(course)
+    if referee.judge(course, run).outcome is :missed(Miss { gate: number, fault: :straddled }) {
+      expect not has_come_round(course, run, number)
+    }
+  }
+}
+
+test "he comes round to his line and finishes, at any angle up to the limit" {
+  pole = Gate { x: 100 * metre + each(-44..=44) * metre, y: 12 * metre, side: each(Side.all) }
+  course = wide_course([pole], 10 * metre)
+  run = ski(course)
+  expect has_come_round(course, run, 0) and referee.judge(course, run).outcome is :finished(_)
+}
+
+// He's level with the first pole at 63 degrees, and 66 cm from it. A hard turn toward the second
+// would take him within 17 cm of the first.
+test "he doesn't swerve onto a pole that he's level with but not yet past" {
+  side = each(Side.all)
+  gates = [(19, 10_000), (25, 10_100), (40, 14_000)].map(((across, y)) => {
+    Gate { x: (100 - across * toward(side)) * metre, y, side }
+  })
+
+  course = wide_course(gates, metre)
+  run = ski(course)
+  expect has_come_round(course, run, 0) and referee.judge(course, run).outcome is :finished(_)
+}
+
+test "he only holds back from steepening past 50 degrees, in a step under 20 cm, on skis under 3 m" {
+  (radius, descent, heading, wanted) = each(
+    (2999, 199, 766_001, 766_001),
+    (3000, 199, 766_001, 980_000),
+    (2999, 200, 766_001, 980_000),
+    (2999, 199, 766_000, 980_000),
+    (2999, 199, -900_000, 980_000),
+  )
+
+  side = each(Side.all)
+  course = wide_course([Gate { x: (100 + 20 * toward(side)) * metre, y: descent, side }], radius)
+  skier = Skier { ..physics.at_start(course), heading: heading * toward(side) }
+  expect aim(course, Stretch { descent, gate: 0 }, skier) == wanted * toward(side)
+}
+
+// He skis over the last pole on his way to the gate before it, and only then points 0.3 m from it.
+test "it's still a straddle if he comes round to his line after he has got to the pole" {
+  gates = [
+    Gate { x: 92_174, y: 10_000, side: :left },
+    Gate { x: 126_453, y: 12_940, side: :left },
+    Gate { x: 73_723, y: 13_045, side: :right },
+    Gate { x: 97_099, y: 13_052, side: :right },
+  ]
+
+  course = wide_course(gates, 1058)
+  run = ski(course)
+  expect not has_come_round(course, run, 3)
+  expect referee.judge(course, run).outcome == :missed(Miss { gate: 3, fault: :straddled })
 }
