@@ -37,7 +37,8 @@ The proofs cover every race that runs to its end. They don't rule out a crash.
 - Both timed runs begin at the course's start, and each of their points is one step from the one before, on that course's snow and skis. No step jumps over a gate. A run ends above the finish only where some turn that the skis can make would halt the skier. Both have the same referee. How far and how fast a step goes, and whether he can climb the ground on the way, are only tested.
 - In both timed runs, a step that turns more tightly than the carving limit ends slower than it would have if it were carved, and a step within the limit loses nothing to skidding. No skis leave a turn faster than a pair that can carve it. Tightness is judged by the change of heading. That the skier's place follows his heading, and how much a skid loses, are only tested.
 - Each split is the clock's reading at its gate in whole hundredths. No section time is negative, and they add up exactly to each split and to the finishing time. Printing them is only tested.
-- If the aimer finishes, so does the planner, in no more time. That's because the aimer's line is one of those that the planner chooses from. Where the aimer points his skis is only tested.
+- If the aimer finishes, so does the planner, in no more time. That's because the aimer's line is one of those that the planner chooses from.
+- Before any one step, the heading that the aimer wants depends on no gate but the next. Which heading that is, and that his steps lead to the right gate, are only tested.
 - If no line is found, every wide sweep of the search has been tried, and neither they nor the aimer got further than the run that's shown.
 - The picture and the table are made from one race, which was held on the course that was read. Reading it, with any `--carve` and `--skid`, is only tested, and so is all that they show.
 
@@ -45,6 +46,7 @@ The proofs cover every race that runs to its end. They don't rule out a crash.
 
 - The motion, against the exact solution for a straight run, a circle, the speed of a free fall, and a plain model of each step on bumpy ground, including bumps that are smaller than a step.
 - Straddles, against walking the whole track and measuring to the pole.
+- The aimer's line, by measuring square from it to the pole. That he doesn't straddle once he has come round to it is tested at angles up to the limit on heading, and on random courses with gates as little as a millimetre apart.
 - The search, against trying every sequence of turns on tiny courses, and against lines that are known to exist. It isn't sure to find the very quickest line, or a narrow way through.
 - Reading a course, and printing the table.
 - The picture. The scripts in test/ play the saved SVG on ten courses, which between them end in a win and in every kind of miss, and judge it against the course and the printed table. They use a small viewer of their own, test/viewer.py, and not a browser.

@@ -38,3 +38,12 @@ fn is_rash(skis: Skis, descent: Descent, from: Heading, to: Heading) -> Bool {
   is_steeper = from > steep_heading and to > from or from < -steep_heading and to < from
   is_steeper and descent < clearance and skis.carving_radius < 3 * metre
 }
+
+// Moving, adding or removing any gate but the next makes no difference to the heading he wants.
+pub proof fn minds_only_the_next_gate(one: Course, other: Course, stretch: Stretch, skier: Skier) {
+  require one.skis == other.skis, one.gates.get(stretch.gate) == other.gates.get(stretch.gate)
+
+  claim if aim(one, stretch, skier) returns wanted and aim(other, stretch, skier) returns same {
+    wanted == same
+  }
+}
