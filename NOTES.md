@@ -1,7 +1,7 @@
 # Notes
 
 ## Open questions about the spec
-- **May the aimer hold back from a turn, where that keeps him off a pole?** On a steep line he can be level with a pole before he's past it. If the next gate is less than 20 cm lower and the skis carve under about 2.3 m, turning toward it as hard as he can may take him over the pole that he had lined up for. That would break rule 9, so the rule wins, and he holds his heading there (see below). He can't look back at that pole (rule 10), so he also holds it in some such places where the turn would have been safe.
+- **What should a panel do with a turn that starts too far from its pole for a metre grid?** A turn can start hundreds of metres up the hill, and the panel has to show that start to scale. Where lines a metre apart would be under 1 mm apart on paper, which takes a view over about 70 m long or 45 m wide, they're drawn every 10, 100 or 1000 m instead. Each panel says how large its squares are.
 
 ## Rules that must always hold
 1. A run only gets a finishing time if it passed every gate, in order, on the correct side.
@@ -14,13 +14,16 @@
 8. Nobody gets over ground that he hasn't the speed to climb, however narrow it is.
 9. An aimer who has come round to his line before he gets to a pole isn't told that he straddled it, however steeply he comes in, up to the limit on heading.
 10. The aimer takes no notice of any gate but the next.
+11. A finisher's skids by turn add up exactly to the degrees that his result gives.
+12. Every figure and mark of a lesson comes from the runs that were timed, and nobody is given a turn at or after a gate that he missed.
+13. Asking for a lesson changes no time, and nothing in the animation.
 
 ## Other rules
 - A gate is one turning pole and a side, with no outer pole. It needs half a metre of slope on its open side. Left and right are as seen from the finish, so the picture's left is the skier's right.
 - A skier whose track comes within 20 cm of a pole, from any direction, has straddled it, and that's a miss. It's marked where he's level with the pole.
 - Before each step, the aimer wants the heading whose straight line passes 0.3 m from the next pole, on its open side, measured square to that line. If he's within 0.3 m of the pole already, he wants his bearing to it turned by a right angle toward that side. If that's further across the hill than a skier may head, or up it, he wants the limit on that side.
 - He turns toward that heading as hard as he can, and goes straight down after the last gate. If he can't come round in time, he misses.
-- There's one exception to turning as hard as he can. On skis that carve tighter than 3 m, toward a gate that's less than 20 cm below the one before, he doesn't steepen a heading that's already over 50 degrees.
+- There's one exception to turning as hard as he can. On skis that carve tighter than 3 m, toward a gate that's less than 20 cm below the one before, he doesn't steepen a heading that's already over 50 degrees. That keeps him off a pole that he's level with but not yet past (rule 9). He can't look back at it (rule 10), so he also holds back in some such places where the turn would have been safe.
 - The tightest skid has a radius of 3 m, or the carving limit if that's smaller. A turn's radius is measured on the map.
 - A skid wastes a percentage of the speed for each degree turned beyond what the skis could have carved. A waste of 0 is refused, since a tight turn must always cost speed. The degrees of one step are added up, so a very wasteful skid can stop a skier dead, and he doesn't set off again.
 - The search makes three wide sweeps and then gives up, so it can overlook a way that needs the tightest skids and has only centimetres to spare.
@@ -34,3 +37,19 @@
 - Numbers in a course are rounded to three places. Heights are from -10000 to 10000 m.
 - The picture replaces a file of the same name, unless that's the course itself.
 - The animation loops at real speed, and a viewer that can't animate shows the end of the race. With 20 gates or more, the gap chart has a row for every few gates.
+
+## Rules of a lesson
+- Each gate that a skier passes is one turn. Gates in a row with the same side share one, which is given at the first of them.
+- A turn is measured at the run's start and the ends of its steps, with headings in degrees, positive toward the gate's open side. Ranges include both ends.
+- His widest heading is the greatest from the level of the gate before, or the start, to this pole's. The turn starts at the last of those points that's within 2 degrees of it.
+- The turn's reach ends level with the next gate that has the other side or that he missed, or else where his run ends. His final heading is the least from this pole's level to there.
+- A turn's skids run from its start to the next turn's. The first also takes all before it, and the last runs to the end of its reach. `skid` is the difference between two running totals, each rounded to a whole degree. `lost` adds up how much slower each of those steps ends than if it were carved.
+- A turn of under 5 degrees, from widest to final, has no `above`, `out` or `early` and no mark on the sheet, though its start still divides the skids.
+- Halves are rounded away from zero, and -0.0 is never printed.
+- The sheet has any gate that a skier is said to have missed, and then those with the aimer's largest `lost` as printed, counting `-` as 0, up to six. The earlier gate wins a tie. A missed finish takes no panel, and is told at the top of the page.
+- The sheet is a still SVG on one white, upright A4 page, with its gates in course order. Every mark is inside its panel, no words overlap, and the skiers can be told apart in black and white.
+- Each panel has its own scale, and its grid runs through the pole. It takes in the turns' starts, both skiers as they're level with the pole, any miss of that gate, and those of the turns' skids that are within 15 m of the pole. A shared turn's start is marked only at its first gate.
+- A long name is set smaller on the sheet, and is cut after 100 characters.
+- A lesson is refused, with nothing written, on a course with no gates, or if the sheet would replace the course or the animation under any name, even if the animation isn't there yet. So is `--gates` without `--lesson`, with a repeat, or with anything but one to six of the course's gate numbers and the commas between them.
+- The animation is saved before the sheet. If the sheet can't be saved, no tables are printed.
+- If no line is found, the lesson is on the attempt that's shown.
