@@ -166,6 +166,11 @@ fn glide(slope: Slope, skier: Skier, turn: Turn, x: Distance) -> Glide {
   }
 }
 
+// How much slower a step ended than it would have if it were carved.
+pub fn lost_to_skid(slope: Slope, before: Skier, after: Skier) -> Speed {
+  glide(slope, before, turn_between(before, after), after.x).speed - after.speed
+}
+
 // Why a skier can't go on.
 pub type Halt = stopped | left_slope
 pub type Step = moved(Skier) | halted(Halt)

@@ -198,3 +198,14 @@ test "on rough ground, a skier has to climb all that lies between the ends of a 
     }
   }
 }
+
+test "what a skid lost is how much faster skis that can carve the turn leave it" {
+  course = even_course(100, 25.0)
+  skier = Skier { ..at_start(course), speed: 9_000_000 }
+  heading = each(0, 100_000, 100_001, -300_000)
+  nimble = on_skis(course, Skis { ..course.skis, carving_radius: metre })
+  own = moved(step(course, skier, heading, metre))
+  carved = moved(step(nimble, skier, heading, metre))
+  expect lost_to_skid(course.slope, skier, own) == carved.speed - own.speed
+  expect (lost_to_skid(course.slope, skier, own) > 0) == (heading.abs() > 100_000)
+}

@@ -62,16 +62,11 @@ fn cells(course: Course, run: Run, number: Size) -> Text {
 fn describe_run(course: Course, run: Run) -> Text {
   match run.verdict.outcome {
     :finished(time) => {
-      "finished in {in_seconds(time)} s, and skidded through {skidding(course, run)} degrees"
+      degrees = run.track.skidded_degrees(course.skis)
+      "finished in {in_seconds(time)} s, and skidded through {degrees} degrees"
     }
     :missed(miss) => describe_miss(course, miss)
   }
-}
-
-fn skidding(course: Course, run: Run) -> Text {
-  var degrees = 0.0
-  for turn in run.track.turns() { degrees += turn.skidded_degrees(course.skis) }
-  degrees.to_fixed(0)
 }
 
 pub fn describe_miss(course: Course, miss: Miss) -> Text {

@@ -1,5 +1,5 @@
 // A skier's way down the hill. Only the physics can make one, whoever does the steering.
-import ./course { Course }
+import ./course { Course, Skis }
 import ./physics { Descent, Halt, Skier, Turn }
 import ./slope { Distance, metre }
 
@@ -121,5 +121,19 @@ pub fn Track.at_level(self, y: Distance) -> Skier? {
 pub fn Track.turns(self) -> List<Turn> {
   List.filled_by(@points.size - 1, i => physics.turn_between(@points[i], @points[i + 1]))
 }
+
+// The degrees that he has skidded so far at each point, each rounded to a whole one.
+pub fn Track.skid_totals(self, skis: Skis) -> List<Int> {
+  var totals: List<Int> = [0], degrees = 0.0
+  for turn in @turns() {
+    degrees += turn.skidded_degrees(skis)
+    totals.push(degrees.round().to_int() else panic("a step turns by less than 180 degrees"))
+  }
+
+  totals
+}
+
+// The whole degrees that a result gives.
+pub fn Track.skidded_degrees(self, skis: Skis) -> Int { @skid_totals(skis)[@points.size - 1] }
 
 pub fn Track.end(self) -> Skier { @points[@points.size - 1] }

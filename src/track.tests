@@ -34,3 +34,11 @@ test "however he steers, a skier is never faster than a free fall from the start
     expect skier.metres_a_second().powi(2) <= 2.0 * 2.0 + 2.0 * 9.81 * drop
   }
 }
+
+// Each of these swerves skids through 11.64 degrees, which by itself would round to 12.
+test "skids are added up before they're rounded" {
+  course = even_course(5, 3.0)
+  swerving = ski(course, (number, _, _) => if number % 2 == 1 { 300_000 } else { 0 })
+  expect swerving.skid_totals(course.skis) == [0, 0, 12, 23, 35, 47]
+  expect swerving.skidded_degrees(course.skis) == 47
+}
