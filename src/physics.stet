@@ -32,6 +32,7 @@ pub fn at_start(course: Course) -> Skier {
 
 pub fn sine(heading: Heading) -> F64 { F64(heading) / 1e6 }
 pub fn cosine(heading: Heading) -> F64 { (1.0 - sine(heading) * sine(heading)).sqrt() }
+pub fn degrees(heading: Heading) -> F64 { sine(heading).asin().to_degrees() }
 pub fn Skier.metres_a_second(self) -> F64 { F64(@speed) / 1e6 }
 
 // The largest change of heading that the skis can carve in one step.

@@ -1,0 +1,123 @@
+// Divides a timed run into turns, one for each gate or row of gates with the same side.
+import ./course { Course, Gate }
+import ./physics { Skier }
+import ./race { Run }
+import ./slope { Distance }
+import ./track { Track }
+
+// A turn starts at the last point whose heading is within this many degrees of the widest.
+const start_slack = 2.0
+
+// A turn of fewer degrees is too slight to say where it starts.
+const slightest_turn = 5.0
+
+// Where a turn starts, in tenths of a metre from its pole, and the percentage of it that's done at
+// the pole.
+pub data Onset { start: Skier, above: Int, out: Int, early: Int }
+
+// The skids are those between the track's points `from` and `to`. `skid` is in whole degrees, and
+// `lost` in tenths of a km/h.
+pub data GateTurn { onset: Onset?, from: Size, to: Size, skid: Int, lost: Int }
+
+// What a skier did at a gate. `same` holds the gate at which the shared turn is given.
+pub type Entry = turn(GateTurn) | same(Size) | missed | after_miss
+
+// Returns an entry for each gate.
+pub fn measure(course: Course, run: Run) -> List<Entry> {
+  passed = min(run.verdict.splits.size, course.gates.size)
+  totals = run.track.skid_totals(course.skis)
+  var entries = List<Entry>(), from = 0, leader = 0, next = 0
+  for gate in 0..course.gates.size {
+    if gate >= passed {
+      entries.push(if gate == passed { :missed } else { :after_miss })
+    } else if gate < next {
+      entries.push(:same(leader))
+    } else {
+      leader = gate
+      next = end_of_row(course, gate, passed)
+      reach = end_of_reach(course, run.track, next)
+      to = if next < passed { start_of(course, run.track, next).point } else { reach }
+      entries.push(:turn(GateTurn {
+        onset: onset_at(course, run.track, gate, reach),
+        from,
+        to,
+        skid: totals[to] - totals[from],
+        lost: speed_lost(course, run.track.points[from..to + 1]),
+      }))
+
+      from = to
+    }
+  }
+
+  entries
+}
+
+// Returns the next gate that has the other side or was missed, or else one past the last.
+fn end_of_row(course: Course, gate: Size, passed: Size) -> Size {
+  for later in gate + 1..passed {
+    if course.gates[later].side != course.gates[gate].side { return later }
+  }
+
+  passed
+}
+
+// Returns the point that's level with the gate after a row, or else the one where the run ends.
+fn end_of_reach(course: Course, track: Track, next: Size) -> Size {
+  gate = course.gates.get(next) else return track.points.size - 1
+  last_point_by(track, gate.y)
+}
+
+// Returns the position of the last point that isn't below a level.
+fn last_point_by(track: Track, level: Distance) -> Size {
+  track.points.partition_point(point => point.y <= level) - 1
+}
+
+// A skier's heading in degrees, which is positive toward the gate's open side.
+fn openness(gate: Gate, skier: Skier) -> F64 {
+  physics.degrees(if gate.side == :right { skier.heading } else { -skier.heading })
+}
+
+data Start { point: Size, widest: F64 }
+
+fn start_of(course: Course, track: Track, number: Size) -> Start {
+  gate = course.gates[number]
+  top = if number == 0 { 0 } else { last_point_by(track, course.gates[number - 1].y) }
+  headings = track.points[top..last_point_by(track, gate.y) + 1].map(skier => openness(gate, skier))
+  widest = headings.max() else panic("he got down to this gate")
+  last = headings.find_last_where(heading => widest - heading <= start_slack)
+    else panic("the widest is one of them")
+  Start { point: top + last, widest }
+}
+
+fn onset_at(course: Course, track: Track, number: Size, reach: Size) -> Onset? {
+  gate = course.gates[number]
+  Start { point, widest } = start_of(course, track, number)
+  headings =
+    track.points[last_point_by(track, gate.y)..reach + 1].map(skier => openness(gate, skier))
+  final = headings.min() else panic("a turn's reach takes in its pole")
+  if widest - final < slightest_turn { return none }
+
+  start = track.points[point]
+  done = (widest - headings[0]) / (widest - final)
+  Onset {
+    start,
+    above: nearest(gate.y - start.y, 100),
+    out: nearest(gate.room(start.x), 100),
+    early: (100.0 * done).round().to_int() else panic("it's a share of the turn"),
+  }
+}
+
+// What the skids between these points cost, in tenths of a km/h. A metre a second is 36 of those.
+fn speed_lost(course: Course, points: [Skier]) -> Int {
+  var lost = 0
+  for i in 1..points.size {
+    lost += physics.lost_to_skid(course.slope, points[i - 1], points[i])
+  }
+
+  nearest(lost * 36, 1_000_000)
+}
+
+// Returns the nearest whole number of an even unit, with halves away from zero.
+fn nearest(amount: Int, unit: Int) -> Int { amount.sign() * ((amount.abs() + unit / 2) / unit) }
+
+expect [49, 50, -49, -50, -149, 1250].map(amount => nearest(amount, 100)) == [0, 1, 0, -1, -1, 13]
