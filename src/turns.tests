@@ -1,3 +1,5 @@
+import random
+import ./course { Side, Skis }
 import ./referee
 import ./samples { even_course, gate }
 
@@ -59,4 +61,135 @@ test "the reach of a skier who halts ends where he does" {
   entries = measure(course, run)
   expect run.track.halt == :stopped and turn_of(entries[0]).to == run.track.points.size - 1
   expect turn_of(entries[0]).skid == 9 and entries[1..].all(entry => entry == :missed)
+}
+
+// A slow model, from the rules in NOTES.md. It works with levels on the map, and not with positions
+// in the track, and finds what a skid cost by skiing the step again on skis that can carve it.
+data Model { course: read Course, run: read Run }
+
+fn Model.is_passed(self, number: Int) -> Bool {
+  :missed(miss) = @run.verdict.outcome else return true
+  number < miss.gate
+}
+
+fn Model.has_turn(self, number: Int) -> Bool {
+  @is_passed(number)
+    and (number == 0 or @course.gates[number - 1].side != @course.gates[number].side)
+}
+
+fn Model.sign(self, number: Int) -> F64 {
+  if @course.gates[number].side == :left { -1.0 } else { 1.0 }
+}
+
+fn Model.heading(self, number: Int, skier: Skier) -> F64 {
+  @sign(number) * physics.sine(skier.heading).atan2(physics.cosine(skier.heading)).to_degrees()
+}
+
+fn Model.between(self, top: Int, bottom: Int) -> List<Skier> {
+  @run.track.points.filter(skier => top <= skier.y <= bottom)
+}
+
+fn Model.approach(self, number: Int) -> List<Skier> {
+  @between(if number == 0 { 0 } else { @course.gates[number - 1].y }, @course.gates[number].y)
+}
+
+fn Model.widest(self, number: Int) -> F64 {
+  @approach(number).map(skier => @heading(number, skier)).max() else panic("he got here")
+}
+
+fn Model.start(self, number: Int) -> Skier {
+  @approach(number).last_where(skier => @heading(number, skier) >= @widest(number) - 2.0)
+    else panic("he got here")
+}
+
+fn Model.reach(self, number: Int) -> Int {
+  for later, other in @course.gates {
+    if later > number and (other.side != @course.gates[number].side or not @is_passed(later)) {
+      return other.y
+    }
+  }
+
+  @run.track.end().y
+}
+
+fn whole(value: F64) -> Int { value.round().to_int() else panic("it's finite") }
+
+fn Model.onset(self, number: Int) -> Onset? {
+  pole = @course.gates[number]
+  exit = @between(pole.y, @reach(number)).map(skier => @heading(number, skier))
+  size = @widest(number) - (exit.min() else panic("he got here"))
+  if size < 5.0 { return none }
+  start = @start(number)
+  Onset {
+    start,
+    above: whole(F64(pole.y - start.y) / 100.0),
+    out: whole(@sign(number) * F64(start.x - pole.x) / 100.0),
+    early: whole((@widest(number) - exit[0]) / size * 100.0),
+  }
+}
+
+// The degrees skidded and the km/h lost between two levels.
+fn Model.skids(self, top: Int, bottom: Int) -> (F64, F64) {
+  nimble = Course { ..@course, skis: Skis { ..@course.skis, carving_radius: 1000 } }
+  points = @between(top, bottom)
+  var degrees = 0.0, lost = 0.0
+  for i in 1..points.size {
+    turn = physics.turn_between(points[i - 1], points[i])
+    :moved(carved) =
+      physics.step(nimble, points[i - 1], turn.to, turn.descent) else panic("carving is no slower")
+    degrees += turn.skidded_degrees(@course.skis)
+    lost += (carved.metres_a_second() - points[i].metres_a_second()) * 3.6
+  }
+
+  (degrees, lost)
+}
+
+fn Model.entry(self, number: Int) -> Entry {
+  if not @is_passed(number) {
+    return if @is_passed(number - 1) { :missed } else { :after_miss }
+  }
+
+  leaders = List.filled_by(@course.gates.size, i => i).filter(i => @has_turn(i))
+  if not @has_turn(number) {
+    return :same(leaders.last_where(i => i < number) else panic("gate 1 leads"))
+  }
+
+  top = if number == 0 { 0 } else { @start(number).y }
+  bottom = leaders.first_where(i => i > number).map(i => @start(i).y) else @reach(number)
+  :turn(GateTurn {
+    onset: @onset(number),
+    from: @between(0, top).size - 1,
+    to: @between(0, bottom).size - 1,
+    skid: whole(@skids(0, bottom).0) - whole(@skids(0, top).0),
+    lost: whole(@skids(top, bottom).1 * 10.0),
+  })
+}
+
+// Gates are from a millimetre to 6 m apart, and the skier swerves at random. Most are easy to pass.
+fn random_run(edit rng: random.Rng) -> (Course, Run) {
+  var gates = List<Gate>(), y = 0
+  for _ in 0..1 + rng.below(7) {
+    y += if rng.below(5) == 0 { 1 } else { 1 + rng.below(6000) }
+    side: Side = if rng.below(2) == 0 { :left } else { :right }
+    offset = 18_000 - rng.below(if rng.below(6) == 0 { 36_000 } else { 1000 })
+    gates.push(Gate { x: if side == :left { 20_000 + offset } else { 20_000 - offset }, y, side })
+  }
+
+  skis = Skis { carving_radius: 1000 + rng.below(20_000), waste: 1 + rng.below(2000) }
+  course = Course { ..even_course(45, 1.0 + 20.0 * rng.float(), gates), skis }
+  swing = [8.0, 40.0, 150.0][rng.below(3)]
+  (course, steered(course, List.filled_by(50, _ => swing * (rng.float() - 0.5))))
+}
+
+test "the turns of random runs agree with a slow model" {
+  var rng = random.new(1), finishers = 0, skidded = 0
+  for _ in 0..1500 {
+    (course, run) = random_run(edit rng)
+    entries = measure(course, run)
+    expect entries == List.filled_by(course.gates.size, i => Model { course, run }.entry(i))
+    if run.verdict.outcome is :finished(_) { finishers += 1 }
+    skidded += entries.count(entry => entry is :turn(turn) and turn.lost > 0)
+  }
+
+  expect 300 < finishers < 1200 and skidded > 1000
 }
