@@ -59,7 +59,7 @@ fn cells(course: Course, run: Run, number: Size) -> Text {
   )
 }
 
-fn describe_run(course: Course, run: Run) -> Text {
+pub fn describe_run(course: Course, run: Run) -> Text {
   match run.verdict.outcome {
     :finished(time) => {
       degrees = run.track.skidded_degrees(course.skis)

@@ -1,0 +1,117 @@
+// Lays out the lesson on one upright A4 page. The units are millimetres on the paper.
+import markup
+import ./course { Course }
+import ./lesson { Column, Lesson }
+import ./race { Race }
+import ./report
+import ./role { Role }
+import ./svg { number }
+
+const margin = 10.0
+const text_width = 190.0
+const max_name_chars = 100
+
+const panels_top = 37.0
+const panel_width = 93.5
+const panel_height = 78.0
+const gutter = 3.0
+
+// A panel's words are between these, to the right of its map.
+const words_left = 50.5
+const words_right = 91.5
+
+data Sheet { course: read Course, race: read Race, lesson: read Lesson }
+
+pub fn draw(course: Course, race: Race, lesson: Lesson) -> Text {
+  sheet = Sheet { course, race, lesson }
+  page: Html = """
+    <svg xmlns="http://www.w3.org/2000/svg" width="210mm" height="297mm" viewBox="0 0 210 297" font-family="Helvetica, Arial, sans-serif" font-size="2.8">
+    <title>{course.name}</title>
+    <rect width="210" height="297" fill="#fff"/>
+    {heading(course.name)}
+    <text x="{margin}" y="22.5" font-size="3.2">{report.describe_course(course)}</text>
+    {Role.all.map(role => sheet.result(role))}
+    {List.filled_by(lesson.gates.size, slot => sheet.panel(slot))}
+    <text x="{margin}" y="282">A turn starts "above" metres up the map from the pole, and "out" metres across it toward the open side.</text>
+    <text x="{margin}" y="286">"Early" is how much of it is done at the pole, and "lost" is the speed that its skids cost.</text>
+    </svg>
+    """
+  page.xml() + "\n"
+}
+
+// The course's name, set small enough to fit in any usual font.
+fn heading(name: Str) -> Html {
+  var shown = "", ems = 0.0
+  for position, letter in name.char_list() {
+    shown.push_char(if position < max_name_chars { letter } else { '…' })
+    ems += if letter is 'a'..='l' | 'n'..='v' | 'x'..='z' | '0'..='9' | ' ' { 0.72 } else { 1.25 }
+    if position == max_name_chars { break }
+  }
+
+  size = min(text_width / ems, 7.0)
+  "<text x=\"{margin}\" y=\"16\" font-size=\"{number(size)}\" font-weight=\"700\">{shown}</text>"
+}
+
+fn Sheet.result(self, role: Role) -> Html {
+  """
+    <g transform="translate({margin} {27.5 + 5.0 * F64(Int(role))})">
+    <text y="1" font-size="3.2">The {role.name} {report.describe_run(@course, role.run(@race))}.</text>
+    </g>
+    """
+}
+
+fn Sheet.panel(self, slot: Size) -> Html {
+  gate = @lesson.gates[slot]
+  left = margin + F64(slot % 2) * (panel_width + gutter)
+  top = panels_top + F64(slot / 2) * (panel_height + gutter)
+  """
+    <g id="gate-{gate + 1}" transform="translate({left} {top})">
+    <rect width="{panel_width}" height="{panel_height}" rx="2" fill="none" stroke="#000" stroke-width=".25"/>
+    <text x="{words_left}" y="8" font-size="5" font-weight="700">{report.checkpoint_name(@course, gate)}</text>
+    {Column.all.map(column => label(column))}
+    {Role.all.map(role => @figures(role, gate))}
+    {Role.all.map(role => @remarks(role, gate))}
+    </g>
+    """
+}
+
+fn baseline(column: Column) -> F64 { 21.0 + 5.0 * F64(Int(column)) }
+
+fn label(column: Column) -> Html {
+  "<text x=\"{words_left}\" y=\"{baseline(column)}\">{column.name}{column.unit}</text>"
+}
+
+fn Sheet.figures(self, role: Role, gate: Size) -> Html {
+  right = if role == :planner { words_right - 13.5 } else { words_right }
+  var cells = List<Html>()
+  for column in Column.all {
+    figure = lesson.cell(@lesson.entry(role, gate), column)
+    cells.push("<text x=\"{right}\" y=\"{baseline(column)}\">{figure}</text>")
+  }
+
+  """
+    <g class="{role}-figures" text-anchor="end">
+    <text x="{right}" y="16" font-weight="700">{role.title}</text>{cells}
+    </g>
+    """
+}
+
+// Says why a skier has no turn's start at this gate. An earlier miss is at the top of the page.
+fn Sheet.remarks(self, role: Role, gate: Size) -> Html {
+  lines: (Text, Text) = match @lesson.entry(role, gate) {
+    :turn(turn) if turn.onset is none => ("turns by less", "than 5 degrees.")
+    :same(leader) => ("shares the turn", "that's given at gate {leader + 1}.")
+    :missed => {
+      miss = report.describe_run(@course, role.run(@race))
+      (what, why) = miss.cut_text(": ")
+      ("{what}:", "{why else panic("a miss has a reason")}.")
+    }
+    :turn(_) | :after_miss => return ""
+  }
+
+  top = 50.0 + 10.0 * F64(Int(role))
+  """
+    <text x="{words_left}" y="{top}">{role.title} {lines.0}</text>
+    <text x="{words_left}" y="{top + 4.0}">{lines.1}</text>
+    """
+}
