@@ -1,23 +1,33 @@
-// gateline COURSE [-o FILE] [--carve METRES] [--skid PERCENT]
+// gateline COURSE [-o FILE] [--carve METRES] [--skid PERCENT] [--lesson FILE [--gates LIST]]
 import cli
+import file_details
 import io
 import system
 import ./course { Course }
 import ./course_file
+import ./lesson
 import ./picture
-import ./race
+import ./race { Race }
 import ./report
+import ./sheet
 
 // Finds a quick line through a slalom course, and races it against a skier who aims at each gate.
 data Options {
-  course: cli.File,  // the slope, the gates and the skis
-  out: cli.File?,    // where to save the animation, in place of race.svg
-  carve: Text?,      // the radius of the tightest carved turn, in place of the course's
-  skid: Text?,       // the speed lost for each degree of skid, in place of the course's
+  course: cli.File,   // the slope, the gates and the skis
+  out: cli.File?,     // where to save the animation, in place of race.svg
+  carve: Text?,       // the radius of the tightest carved turn, in place of the course's
+  skid: Text?,        // the speed lost for each degree of skid, in place of the course's
+  lesson: cli.File?,  // show where each turn starts, and save a sheet of it here
+  gates: Text?,       // one to six gates for the sheet, as in 9,3,4
 }
 
 Options is cli.Cli {
-  course as "COURSE", out as "-o --out FILE", carve as "--carve METRES", skid as "--skid PERCENT"
+  course as "COURSE",
+  out as "-o --out FILE",
+  carve as "--carve METRES",
+  skid as "--skid PERCENT",
+  lesson as "--lesson FILE",
+  gates as "--gates LIST"
 }
 
 // The picture and the table show one race, which was held on the course that was read.
@@ -46,6 +56,56 @@ fn read_course(options: Options) -> Course {
   course
 }
 
+// Where to save the sheet, and the gates that the coach picked for it, if any.
+data LessonRequest { path: Path, picked: List<Size>? }
+
+fn read_lesson_request(options: Options, course: Course, animation: Path) -> LessonRequest? {
+  file = options.lesson else {
+    if options.gates is not none { fail Failure.bad_input("--gates needs --lesson") }
+    return none
+  }
+
+  if course.gates.is_empty() { fail Failure.bad_input("a lesson needs a course with gates") }
+  var picked: List<Size>? = none
+  if options.gates is some(list) {
+    picked = lesson.parse_gates(course, list) else fail Failure.bad_input(
+      "--gates: list one to six different gates from 1 to {course.gates.size}, with commas between"
+    )
+  }
+
+  protect(options.course.path(), "course", file.path())
+  protect(animation, "animation", file.path())
+  LessonRequest { path: file.path(), picked }
+}
+
+// Refuses a sheet that would be saved over another file of this run.
+fn protect(file: Path, name: Str, sheet_path: Path) {
+  clashes = is_same_target(sheet_path, file) catch e { fail unsaved_sheet(e) }
+  if clashes { fail Failure.bad_input("the sheet would replace the {name}") }
+}
+
+// Whether two paths name one file, even through a link to a file that isn't there yet.
+fn is_same_target(first: Path, second: Path) -> Bool {
+  if io.is_same_file(first, second) { return true }
+  (one, other) = (file_details.resolve_link(first), file_details.resolve_link(second))
+  io.is_within(one, other) and io.is_within(other, one)
+}
+
+fn unsaved_sheet(error: io.Error) -> Failure { :write_failed("the sheet wasn't saved: {error}") }
+
+// Saves the sheet, and returns the table of turns.
+fn give_lesson(course: Course, runs: Race, request: LessonRequest, animation: Path) -> Text {
+  // On a disk that ignores case, a clash may only show now that the animation is there.
+  protect(animation, "animation", request.path)
+
+  taught = lesson.prepare(course, runs, request.picked)
+  io.save_or_print(request.path, add => add(sheet.draw(course, runs, taught))) catch e {
+    fail unsaved_sheet(e)
+  }
+
+  lesson.write(course, taught)
+}
+
 // Returns whether a line was found.
 fn run(options: Options) -> Bool {
   course = read_course(options)
@@ -58,12 +118,14 @@ fn run(options: Options) -> Bool {
     fail Failure.bad_input("the picture would replace the course")
   }
 
+  request = read_lesson_request(options, course, out)
   runs = race.hold(course)
   io.save_or_print(out, add => add(picture.draw(course, runs))) catch e {
     fail Failure.write_failed("the picture wasn't saved: {e}")
   }
 
-  io.with_stdout(add => add(report.write(course, runs))) catch e {
+  turn_table = if request is some(asked) { give_lesson(course, runs, asked, out) } else { "" }
+  io.with_stdout(add => add(report.write(course, runs) + turn_table)) catch e {
     fail Failure.write_failed("the results are incomplete: {e}")
   }
 

@@ -321,3 +321,64 @@ test "a gate needs half a metre of slope, though the aimer needs less" with scen
     }
   })
 }
+
+test "a lesson follows the results, and changes no time and nothing in the animation"
+    with scenarios {
+  with_course(short, () => {
+    expect run_command("course -o plain.svg").exit_code == 0
+    result = run_command("course --lesson sheet.svg --gates 2")
+    expect result.exit_code == 0 and result.stdout.starts_with(short_results + "\n")
+    expect result.stdout.ends_with("\n\nGates on the sheet: 2\n")
+    expect read_file("race.svg") == read_file("plain.svg")
+    expect read_file("sheet.svg") is some(svg) and svg.contains(">Gate 2<")
+  })
+}
+
+fn expect_refusal(arguments: Str, message: Str) {
+  before = read_file("course")
+  expect run_command("course {arguments}")
+    == CommandResult { exit_code: 2, stderr: "gateline: {message}\n" }
+  expect read_file("course") == before
+  expect read_file("race.svg") is none and read_file("sheet.svg") is none
+}
+
+test "a lesson needs gates, and --gates needs a lesson and a good list" with scenarios {
+  with_course(short, () => {
+    expect_refusal("--gates 1", "--gates needs --lesson")
+    for list in ["1,3", "1,1", "0", "first"] {
+      expect_refusal(
+        "--lesson sheet.svg --gates {list}",
+        "--gates: list one to six different gates from 1 to 2, with commas between",
+      )
+    }
+
+    scenarios.write_file("course", short.replace("gate", "# gate"))
+    expect_refusal("--lesson sheet.svg", "a lesson needs a course with gates")
+  })
+}
+
+test "the sheet never replaces the course or the animation" with scenarios {
+  with_course(short, () => {
+    expect_refusal("--lesson ./course", "the sheet would replace the course")
+    expect_refusal("--lesson ./race.svg", "the sheet would replace the animation")
+    expect_refusal("--lesson sheet.svg -o ./sheet.svg", "the sheet would replace the animation")
+  })
+}
+
+test "the sheet doesn't replace the animation on a disk that ignores case" with scenarios {
+  with_course(short, () => {
+    scenarios.main_host().edit_disk(disk => { disk.ignores_case = true })
+    expect run_command("course --lesson Race.svg")
+      == CommandResult { exit_code: 2, stderr: "gateline: the sheet would replace the animation\n" }
+    expect read_file("race.svg") is some(svg) and svg.contains("<animate")
+  })
+}
+
+test "if the sheet can't be saved, no tables are printed and the exit code is 3" with scenarios {
+  with_course(short, () => {
+    expect run_command("course --lesson nowhere/sheet.svg") == CommandResult {
+      exit_code: 3,
+      stderr: "gateline: the sheet wasn't saved: \"nowhere/sheet.svg\": no such file or folder\n",
+    }
+  })
+}

@@ -40,3 +40,20 @@ expect_text err 'no such file or folder'
 
 expect_exit 0 "$PROGRAM" --help
 expect_text out usage
+
+# A sheet can't replace the course or the animation under another name, even before it's there.
+mkdir links
+cd links
+cp "$examples/hairpin.txt" course
+ln course hard
+ln -s course soft
+ln -s race.svg dangling
+ln -s dangling chained
+ln -s . here
+for name in hard soft dangling chained here/race.svg "$PWD/race.svg"; do
+  expect_exit 2 "$PROGRAM" course --lesson "$name"
+  expect_text err 'the sheet would replace'
+done
+expect_exit 2 "$PROGRAM" course --lesson race.svg -o chained
+cmp course "$examples/hairpin.txt"
+test ! -e race.svg
