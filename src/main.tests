@@ -382,3 +382,279 @@ test "if the sheet can't be saved, no tables are printed and the exit code is 3"
     }
   })
 }
+
+fn expect_lesson(course: Str, results: Str, options: Str = "", exit_code: u8 = 0) {
+  with_course(course, () => {
+    expect run_command("course --lesson sheet.svg {options}")
+      == CommandResult { exit_code, stdout: results }
+    expect read_file("sheet.svg") is not none
+  })
+}
+
+const four_turns = """
+  name Four turns
+  slope 30 62
+  start 15
+  carve 12
+  skid 0.4
+  gate 13 12 left
+  gate 17 25 right
+  gate 13.5 38 left
+  gate 16.5 50 right
+  heights 15 15
+  heights 0 0
+  """
+
+test "the planner starts his turns above the poles, and the aimer beside them" with scenarios {
+  results = """
+    Four turns
+    4 gates. The skis carve down to 12 m, and a degree of skid wastes 0.4% of the speed.
+
+                               Planner                    Aimer
+                 section    time  km/h    section    time  km/h      gap
+    Gate 1          2.90    2.90    24       2.92    2.92    24    +0.02
+    Gate 2          1.85    4.75    32       1.97    4.89    30    +0.14
+    Gate 3          1.46    6.21    37       1.69    6.58    34    +0.37
+    Gate 4          1.19    7.40    41       1.45    8.03    35    +0.63
+    Finish          1.04    8.44    45       1.26    9.29    38    +0.85
+
+    The planner finished in 8.44 s, and skidded through 0 degrees.
+    The aimer finished in 9.29 s, and skidded through 102 degrees.
+    The planner wins by 0.85 s.
+
+                                        Planner                             Aimer
+                above    out  early  skid  lost   above    out  early  skid  lost
+    Gate 1        6.0   -0.7    49%     0   0.0     0.0    0.3     0%    29   2.4
+    Gate 2        6.0   -1.5    52%     0   0.0     0.0    0.3     0%    29   3.5
+    Gate 3        5.0   -1.3    42%     0   0.0     0.0    0.3     0%    29   3.8
+    Gate 4        2.0   -0.5    40%     0   0.0     0.0    0.3     0%    15   2.0
+
+    Gates on the sheet: 1, 2, 3, 4
+
+    """
+
+  expect_lesson(four_turns, results)
+}
+
+test "of seven gates, the sheet leaves out the one that cost the aimer least" with scenarios {
+  course = """
+    name Seven gates
+    slope 24 87
+    start 12
+    carve 10
+    skid 0.4
+    gate 13.5 11 right
+    gate 10.5 21.5 left
+    gate 14 33 right
+    gate 11 44 left
+    gate 13 55 right
+    gate 10 66.5 left
+    gate 13.2 77 right
+    heights 20.5 20.5
+    heights 0 0
+    """
+
+  results = """
+    Seven gates
+    7 gates. The skis carve down to 10 m, and a degree of skid wastes 0.4% of the speed.
+
+                               Planner                    Aimer
+                 section    time  km/h    section    time  km/h      gap
+    Gate 1          2.76    2.76    22       2.76    2.76    22     0.00
+    Gate 2          1.59    4.35    29       1.68    4.44    28    +0.09
+    Gate 3          1.41    5.76    34       1.62    6.06    31    +0.30
+    Gate 4          1.19    6.95    38       1.45    7.51    33    +0.56
+    Gate 5          1.06    8.01    41       1.34    8.85    34    +0.84
+    Gate 6          1.05    9.06    43       1.37   10.22    35    +1.16
+    Gate 7          0.94   10.00    45       1.26   11.48    35    +1.48
+    Finish          0.81   10.81    47       1.06   12.54    37    +1.73
+
+    The planner finished in 10.81 s, and skidded through 0 degrees.
+    The aimer finished in 12.54 s, and skidded through 176 degrees.
+    The planner wins by 1.73 s.
+
+                                        Planner                             Aimer
+                above    out  early  skid  lost   above    out  early  skid  lost
+    Gate 1        4.0    0.0    51%     0   0.0     0.0    0.3     0%    23   1.9
+    Gate 2        5.7   -1.3    52%     0   0.0     0.0    0.3     0%    28   3.2
+    Gate 3        5.8   -1.7    50%     0   0.0     0.0    0.3     0%    30   3.6
+    Gate 4        4.0   -1.0    47%     0   0.0     0.0    0.3     0%    27   3.5
+    Gate 5        4.0   -0.6    46%     0   0.0     0.0    0.3     0%    26   3.4
+    Gate 6        3.8   -0.8    40%     0   0.0     0.0    0.3     0%    28   3.8
+    Gate 7        1.9   -0.6    40%     0   0.0     0.0    0.3     0%    14   1.9
+
+    Gates on the sheet: 1, 2, 3, 4, 5, 6
+
+    """
+
+  expect_lesson(course, results)
+}
+
+test "a missed gate is on the sheet, though it has no figures" with scenarios {
+  course = """
+    name Late miss
+    slope 24 86
+    start 12
+    carve 10
+    skid 0.4
+    gate 13 10 right
+    gate 11 20 left
+    gate 13 30 right
+    gate 11 40 left
+    gate 13.2 50 right
+    gate 10.5 60 left
+    gate 14.5 68 right
+    gate 9.5 74 left
+    heights 20.5 20.5
+    heights 0 0
+    """
+
+  results = """
+    Late miss
+    8 gates. The skis carve down to 10 m, and a degree of skid wastes 0.4% of the speed.
+
+                               Planner                    Aimer
+                 section    time  km/h    section    time  km/h      gap
+    Gate 1          2.55    2.55    22       2.56    2.56    22    +0.01
+    Gate 2          1.51    4.06    29       1.57    4.13    28    +0.07
+    Gate 3          1.22    5.28    34       1.35    5.48    31    +0.20
+    Gate 4          1.08    6.36    37       1.25    6.73    33    +0.37
+    Gate 5          0.99    7.35    40       1.20    7.93    34    +0.58
+    Gate 6          0.95    8.30    40       1.22    9.15    35    +0.85
+    Gate 7          0.89    9.19    36       1.17   10.32    31    +1.13
+    Gate 8          0.92   10.11    33     missed       -     -
+    Finish          1.33   11.44    38          -       -     -
+
+    The planner finished in 11.44 s, and skidded through 64 degrees.
+    The aimer missed gate 8: straddled the pole.
+    Only the planner finishes.
+
+                                        Planner                             Aimer
+                above    out  early  skid  lost   above    out  early  skid  lost
+    Gate 1        4.0   -0.1    51%     0   0.0     0.0    0.3     0%    15   1.3
+    Gate 2        5.0   -0.7    56%     0   0.0     0.0    0.3     0%    22   2.4
+    Gate 3        5.0   -0.7    58%     0   0.0     0.0    0.3     0%    23   2.9
+    Gate 4        6.0   -1.1    58%     0   0.0     0.0    0.3     0%    25   3.2
+    Gate 5        5.0   -0.8    53%     0   0.0     0.0    0.3     0%    27   3.6
+    Gate 6        5.0   -1.2    50%    20   3.3     0.0    0.3     0%    43   5.5
+    Gate 7        4.0   -1.9    43%    44   6.4     0.0    0.4     0%    78   8.8
+    Gate 8        2.0   -2.2    24%     0   0.0  missed      -      -     -     -
+
+    Gates on the sheet: 3, 4, 5, 6, 7, 8
+
+    """
+
+  expect_lesson(course, results)
+}
+
+test "slight turns have no start, and gates in a row share a turn" with scenarios {
+  course = """
+    name Flush and delay
+    slope 24 76
+    start 12
+    carve 10
+    skid 0.4
+    gate 11.7 7 right
+    gate 12.3 13 left
+    gate 11.7 19 right
+    gate 9 31 left
+    gate 14.5 44 right
+    gate 14.5 52 right
+    gate 9.8 65 left
+    heights 18 18
+    heights 0 0
+    """
+
+  results = """
+    Flush and delay
+    7 gates. The skis carve down to 14 m, and a degree of skid wastes 0.4% of the speed.
+
+                               Planner                    Aimer
+                 section    time  km/h    section    time  km/h      gap
+    Gate 1          1.98    1.98    19       1.98    1.98    19     0.00
+    Gate 2          1.03    3.01    24       1.03    3.01    24     0.00
+    Gate 3          0.85    3.86    28       0.84    3.85    29    -0.01
+    Gate 4          1.47    5.33    34       1.51    5.36    34    +0.03
+    Gate 5          1.45    6.78    39       1.67    7.03    35    +0.25
+    Gate 6          0.75    7.53    41       0.91    7.94    35    +0.41
+    Gate 7          1.20    8.73    44       1.47    9.41    38    +0.68
+    Finish          0.90    9.63    47       1.10   10.51    39    +0.88
+
+    The planner finished in 9.63 s, and skidded through 0 degrees.
+    The aimer finished in 10.51 s, and skidded through 96 degrees.
+    The planner wins by 0.88 s.
+
+                                        Planner                             Aimer
+                above    out  early  skid  lost   above    out  early  skid  lost
+    Gate 1          -      -      -     0   0.0       -      -      -     0   0.0
+    Gate 2          -      -      -     0   0.0       -      -      -     0   0.0
+    Gate 3        4.0    0.5    57%     0   0.0     0.0    0.3     0%    11   1.3
+    Gate 4        8.0   -1.4    51%     0   0.0     0.0    0.3     0%    32   4.2
+    Gate 5        5.0   -2.4    32%     0   0.0     0.0    0.3     0%    38   5.1
+    Gate 6       same      -      -     -     -    same      -      -     -     -
+    Gate 7        3.0   -0.9    38%     0   0.0     0.0    0.3     0%    15   2.3
+
+    Gates on the sheet: 1, 5, 6
+
+    """
+
+  expect_lesson(course, results, "--carve 14 --gates 6,1,5")
+}
+
+test "if no line is found, the lesson is on the attempt that's shown" with scenarios {
+  course = """
+    name Out of reach
+    slope 20 36
+    start 10
+    carve 10
+    skid 0.4
+    gate 12 10 right
+    gate 8 20 left
+    gate 19 22 right
+    gate 10 30 left
+    heights 9 9
+    heights 0 0
+    """
+
+  results = """
+    Out of reach
+    4 gates. The skis carve down to 10 m, and a degree of skid wastes 0.4% of the speed.
+
+                               Planner                    Aimer
+                 section    time  km/h    section    time  km/h      gap
+    Gate 1          2.63    2.63    20       2.58    2.58    22    -0.05
+    Gate 2          2.84    5.47    18       1.73    4.31    28    -1.16
+    Gate 3        missed       -     -     missed       -     -
+    Gate 4             -       -     -          -       -     -
+    Finish             -       -     -          -       -     -
+
+    The planner missed gate 3: wrong side of the pole.
+    The aimer missed gate 3: wrong side of the pole.
+    No line through this course was found.
+
+                                        Planner                             Aimer
+                above    out  early  skid  lost   above    out  early  skid  lost
+    Gate 1        5.0   -0.5    52%    46   3.7     0.0    0.3     0%    35   2.8
+    Gate 2        7.0    0.0   100%    89   7.4     0.0    0.3     0%    27   3.0
+    Gate 3     missed      -      -     -     -  missed      -      -     -     -
+    Gate 4          -      -      -     -     -       -      -      -     -     -
+
+    Gates on the sheet: 1, 2, 3, 4
+
+    """
+
+  expect_lesson(course, results, exit_code: 1)
+}
+
+test "a lesson that can't be given prints nothing, and says why" with scenarios {
+  (options, exit_code, word) = each(
+    ("./race.svg", 2, "replace"),
+    ("sheet.svg --gates 2,5", 2, "--gates"),
+    ("nowhere/sheet.svg", 3, "sheet"),
+  )
+
+  with_course(four_turns, () => {
+    result = run_command("course --lesson {options}")
+    expect result.exit_code == exit_code and result.stdout == "" and result.stderr.contains(word)
+  })
+}
