@@ -1,5 +1,7 @@
 import ./course_file
+import ./lesson
 import ./samples { even_course, gate }
+import ./sheet
 
 fn picture_of(course: Course) -> Text { draw(course, race.hold(course, 8)) }
 
@@ -57,6 +59,8 @@ test "any course that's accepted is raced, reported and drawn" (
 
   course = course_file.parse(text)
   runs = race.hold(course, 4)
-  output = report.write(course, runs) + draw(course, runs).replace("indefinite", "")
+  taught = lesson.prepare(course, runs, none)
+  var output = report.write(course, runs) + draw(course, runs).replace("indefinite", "")
+  output += lesson.write(course, taught) + sheet.draw(course, runs, taught)
   expect not output.contains("NaN") and not output.contains("inf")
 }

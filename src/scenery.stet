@@ -39,13 +39,17 @@ fn pole(number: Size, gate: Gate) -> Html {
 pub fn track_path(track: Track) -> Text {
   var path = "M{place(track.points[0]).written()}"
   for i, turn in track.turns() {
-    from = place(track.points[i])
-    reach = in_metres(turn.descent) / (cosine(turn.from) + cosine(turn.to))
-    corner = Point { x: from.x + reach * sine(turn.from), y: from.y + reach * cosine(turn.from) }
+    corner = control_point(place(track.points[i]), turn)
     path += "Q{corner.written()} {place(track.points[i + 1]).written()}"
   }
 
   path
+}
+
+// Where the headings at the two ends of a step cross.
+pub fn control_point(from: Point, turn: Turn) -> Point {
+  reach = in_metres(turn.descent) / (cosine(turn.from) + cosine(turn.to))
+  Point { x: from.x + reach * sine(turn.from), y: from.y + reach * cosine(turn.from) }
 }
 
 // How hard a step is skidded, from 0 for a carved one toward 1.

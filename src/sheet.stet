@@ -1,11 +1,12 @@
 // Lays out the lesson on one upright A4 page. The units are millimetres on the paper.
 import markup
+import ./closeup
 import ./course { Course }
 import ./lesson { Column, Lesson }
 import ./race { Race }
 import ./report
 import ./role { Role }
-import ./svg { number }
+import ./svg { Point, number }
 
 const margin = 10.0
 const text_width = 190.0
@@ -13,12 +14,16 @@ const max_name_chars = 100
 
 const panels_top = 37.0
 const panel_width = 93.5
-const panel_height = 78.0
+const panel_height = 77.0
 const gutter = 3.0
 
 // A panel's words are between these, to the right of its map.
 const words_left = 50.5
 const words_right = 91.5
+
+// Without this, a browser adds its own margins and prints two pages. It's plain text because Html,
+// which may end up inside a web page, takes no style in an SVG.
+const paper_style = `<style>@page { size: A4 portrait; margin: 0 }</style>`
 
 data Sheet { course: read Course, race: read Race, lesson: read Lesson }
 
@@ -32,11 +37,12 @@ pub fn draw(course: Course, race: Race, lesson: Lesson) -> Text {
     <text x="{margin}" y="22.5" font-size="3.2">{report.describe_course(course)}</text>
     {Role.all.map(role => sheet.result(role))}
     {List.filled_by(lesson.gates.size, slot => sheet.panel(slot))}
-    <text x="{margin}" y="282">A turn starts "above" metres up the map from the pole, and "out" metres across it toward the open side.</text>
-    <text x="{margin}" y="286">"Early" is how much of it is done at the pole, and "lost" is the speed that its skids cost.</text>
+    <g transform="translate({margin} 278.5)">{key()}</g>
+    <text x="{margin}" y="284">A turn starts "above" metres up the map from the pole, and "out" metres across it toward the open side.</text>
+    <text x="{margin}" y="288">"Early" is how much of it is done at the pole, and "lost" is the speed that its skids cost.</text>
     </svg>
     """
-  page.xml() + "\n"
+  page.xml().trim_suffix("</svg>") + paper_style + "\n</svg>\n"
 }
 
 // The course's name, set small enough to fit in any usual font.
@@ -55,8 +61,21 @@ fn heading(name: Str) -> Html {
 fn Sheet.result(self, role: Role) -> Html {
   """
     <g transform="translate({margin} {27.5 + 5.0 * F64(Int(role))})">
-    <text y="1" font-size="3.2">The {role.name} {report.describe_run(@course, role.run(@race))}.</text>
+    {closeup.track_line(role, "M0 0 14 0")}{closeup.start_mark(role, Point { x: 7.0, y: 0.0 })}
+    <text x="16" y="1" font-size="3.2">The {role.name} {report.describe_run(@course, role.run(@race))}.</text>
     </g>
+    """
+}
+
+fn key() -> Html {
+  """
+    {Role.all.map(role => closeup.start_mark(role, Point { x: 1.5 + 4.5 * F64(Int(role)), y: 0.0 }))}
+    <text x="9" y="1">a turn starts</text>
+    {closeup.skid_band(:planner, "M34 0 37 0")}{closeup.skid_band(:aimer, "M41 0 44 0")}
+    <text x="47" y="1">a skid</text>
+    {Role.all.map(role => closeup.miss_mark(role, Point { x: 64.0 + 4.5 * F64(Int(role)), y: 0.0 }))}
+    <text x="72" y="1">a miss</text>
+    <text x="90" y="1">Uphill is at the top. A pole's number is on its closed side.</text>
     """
 }
 
@@ -64,13 +83,16 @@ fn Sheet.panel(self, slot: Size) -> Html {
   gate = @lesson.gates[slot]
   left = margin + F64(slot % 2) * (panel_width + gutter)
   top = panels_top + F64(slot / 2) * (panel_height + gutter)
+  view = closeup.frame(@course, @race, @lesson, gate)
   """
     <g id="gate-{gate + 1}" transform="translate({left} {top})">
     <rect width="{panel_width}" height="{panel_height}" rx="2" fill="none" stroke="#000" stroke-width=".25"/>
+    <g class="map" transform="translate(3 3)">{view.draw(@course, @race, @lesson, gate)}</g>
     <text x="{words_left}" y="8" font-size="5" font-weight="700">{report.checkpoint_name(@course, gate)}</text>
     {Column.all.map(column => label(column))}
     {Role.all.map(role => @figures(role, gate))}
     {Role.all.map(role => @remarks(role, gate))}
+    <text x="{words_left}" y="73.5">Grid squares are {view.grid_metres()} m.</text>
     </g>
     """
 }
@@ -96,7 +118,7 @@ fn Sheet.figures(self, role: Role, gate: Size) -> Html {
     """
 }
 
-// Says why a skier has no turn's start at this gate. An earlier miss is at the top of the page.
+// Says why a skier has no turn's start at this gate.
 fn Sheet.remarks(self, role: Role, gate: Size) -> Html {
   lines: (Text, Text) = match @lesson.entry(role, gate) {
     :turn(turn) if turn.onset is none => ("turns by less", "than 5 degrees.")
@@ -106,7 +128,8 @@ fn Sheet.remarks(self, role: Role, gate: Size) -> Html {
       (what, why) = miss.cut_text(": ")
       ("{what}:", "{why else panic("a miss has a reason")}.")
     }
-    :turn(_) | :after_miss => return ""
+    :after_miss => ("has no turn here,", "after his earlier miss.")
+    :turn(_) => return ""
   }
 
   top = 50.0 + 10.0 * F64(Int(role))
