@@ -19,6 +19,10 @@ pub fn Lesson.entry(self, role: Role, gate: Size) -> Entry {
 
 // `picked` is the coach's own choice of gates, if he made one.
 pub fn prepare(course: Course, race: Race, picked: List<Size>?) -> Lesson {
+  // Each skier's figures are measured on his own run.
+  claim result.planner == turns.measure(course, race.planner)
+  claim result.aimer == turns.measure(course, race.aimer)
+
   planner = turns.measure(course, race.planner)
   aimer = turns.measure(course, race.aimer)
   gates = picked else most_telling(planner, aimer)

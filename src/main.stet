@@ -38,6 +38,14 @@ claim before race.hold(course, _) {
 claim before picture.draw(course, runs) { race.hold(course, _) returned runs }
 claim before report.write(course, runs) { race.hold(course, _) returned runs }
 
+// The sheet and the table of turns show a lesson on that same race.
+claim before sheet.draw(course, runs, taught) {
+  race.hold(course, _) returned runs and lesson.prepare(course, runs, _) returned taught
+}
+
+claim before lesson.prepare(course, runs, _) { race.hold(course, _) returned runs }
+claim before lesson.write(course, taught) { lesson.prepare(course, _, _) returned taught }
+
 type Failure = bad_input(Text) | write_failed(Text)
 
 fn read_course(options: Options) -> Course {

@@ -24,10 +24,28 @@ pub type Entry = turn(GateTurn) | same(Size) | missed | after_miss
 
 // Returns an entry for each gate.
 pub fn measure(course: Course, run: Run) -> List<Entry> {
+  claim result.size == course.gates.size
+
+  // A finisher's skids by turn add up exactly to the degrees that his result gives.
+  claim if run.verdict.splits.size > course.gates.size > 0 {
+    skid_sum(result) == run.track.skidded_degrees(course.skis)
+  }
+
+  // He has a turn at each gate that he passed, and none at or after the one that he missed.
+  claim every i in 0..result.size { is_fitting(course, run.verdict.splits.size, i, result[i]) }
+
   passed = min(run.verdict.splits.size, course.gates.size)
   totals = run.track.skid_totals(course.skis)
   var entries = List<Entry>(), from = 0, leader = 0, next = 0
   for gate in 0..course.gates.size {
+    invariant skid_sum(entries) == totals[from]
+    invariant if gate > 0 and next == course.gates.size { from == run.track.points.size - 1 }
+    invariant entries.size == gate
+    invariant every i in 0..gate { is_fitting(course, run.verdict.splits.size, i, entries[i]) }
+    invariant if gate == 0 { next == 0 } else { min(gate, passed) <= next <= passed }
+    invariant every i in gate..next { course.gates[i].side == course.gates[i - 1].side }
+    invariant if 0 < next < passed { course.gates[next].side != course.gates[next - 1].side }
+
     if gate >= passed {
       entries.push(if gate == passed { :missed } else { :after_miss })
     } else if gate < next {
@@ -50,6 +68,22 @@ pub fn measure(course: Course, run: Run) -> List<Entry> {
   }
 
   entries
+}
+
+// A turn is given at the first of a row of gates with the same side, and the others share it.
+spec fn is_fitting(course: Course, passed: Int, gate: Int, entry: Entry) -> Bool {
+  is_in_row =
+    0 < gate < course.gates.size and course.gates[gate].side == course.gates[gate - 1].side
+  match entry {
+    :turn(_) => gate < passed and not is_in_row
+    :same(_) => gate < passed and is_in_row
+    :missed => gate == passed
+    :after_miss => gate > passed
+  }
+}
+
+spec fn skid_sum(entries: [Entry]) -> Int {
+  entries.sum(entry => if entry is :turn(turn) { turn.skid } else { 0 })
 }
 
 // Returns the next gate that has the other side or was missed, or else one past the last.
