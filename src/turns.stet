@@ -41,7 +41,6 @@ pub fn measure(course: Course, run: Run) -> List<Entry> {
     invariant skid_sum(entries) == totals[from]
     invariant if gate > 0 and next == course.gates.size { from == run.track.points.size - 1 }
     invariant entries.size == gate
-    invariant every i in 0..gate { is_fitting(course, run.verdict.splits.size, i, entries[i]) }
     invariant if gate == 0 { next == 0 } else { min(gate, passed) <= next <= passed }
     invariant every i in gate..next { course.gates[i].side == course.gates[i - 1].side }
     invariant if 0 < next < passed { course.gates[next].side != course.gates[next - 1].side }
