@@ -2,6 +2,7 @@
 
 ## Open questions about the spec
 - **What should a panel do with a turn that starts too far from its pole for a metre grid?** A turn can start hundreds of metres up the hill, and the panel has to show that start to scale. Where lines a metre apart would be under 1 mm apart on paper, which takes a view over about 70 m long or 45 m wide, they're drawn every 10, 100 or 1000 m instead. Each panel says how large its squares are.
+- **May the animation be written when the sheet is refused?** On a disk that ignores case, nothing shows that `Race.svg` is `race.svg` until one of them exists. That clash is found just after the animation is saved, so the exit is 2 and the animation is kept, though the ticket says to write nothing.
 
 ## Rules that must always hold
 1. A run only gets a finishing time if it passed every gate, in order, on the correct side.
@@ -50,6 +51,6 @@
 - The sheet is a still SVG on one white, upright A4 page, with its gates in course order. Every mark is inside its panel, no words overlap, and the skiers can be told apart in black and white.
 - Each panel has its own scale, and its grid runs through the pole. It takes in the turns' starts, both skiers as they're level with the pole, any miss of that gate, and those of the turns' skids that are within 15 m of the pole. A shared turn's start is marked only at its first gate.
 - A long name is set smaller on the sheet, and is cut after 100 characters.
-- A lesson is refused, with nothing written, on a course with no gates, or if the sheet would replace the course or the animation under any name, even if the animation isn't there yet. So is `--gates` without `--lesson`, with a repeat, or with anything but one to six of the course's gate numbers and the commas between them.
+- A lesson is refused, with nothing written, on a course with no gates, or if the sheet would replace the course or the animation under any name, even if the animation isn't there yet (but see the open question about case). So is `--gates` without `--lesson`, with a repeat, or with anything but one to six of the course's gate numbers and the commas between them.
 - The animation is saved before the sheet. If the sheet can't be saved, no tables are printed.
 - If no line is found, the lesson is on the attempt that's shown.

@@ -6,6 +6,7 @@
     tmp/main examples/club-hill.txt                     # saves race.svg
     tmp/main examples/hairpin.txt -o hairpin.svg        # the aimer misses gate 5
     tmp/main examples/club-hill.txt --carve 14 --skid 1 # the same course on other skis
+    tmp/main examples/club-hill.txt --lesson sheet.svg  # also shows where each turn starts
 
 It exits with 0 if a line was found, 1 if none was, 2 for a mistake in the input, and 3 if the output couldn't be written. The search gives up after three wide sweeps and can overlook a very narrow way through, so 1 doesn't mean that there is no line. A usual course takes two or three seconds, and the longest allowed takes a few minutes.
 
@@ -28,6 +29,20 @@ For `skid`, start from about 0.4. Only the degrees that the skis couldn't carve 
 
 A turn's radius is measured on the map, like every other distance. On a 20 degree slope, the radius on the snow is from 6% less to 13% more than that, and on a steeper one they differ by more.
 
+## A lesson
+
+`--lesson FILE` prints a second table, of each skier's turn at each gate, and saves an A4 sheet to take up the hill.
+
+- `above`: metres up the map from the pole to where the turn starts.
+- `out`: metres across the map from the pole to that start, positive toward the open side.
+- `early`: how much of the turn is done when he's level with the pole.
+- `skid`: degrees skidded from this turn's start to the next turn's.
+- `lost`: the km/h that those skids cost.
+
+Gates in a row with the same side share one turn, so all but the first say `same`. A turn of under 5 degrees has `-` for the first three figures. A missed gate says `missed`, and that skier has no later figures. NOTES.md says exactly how a turn is measured.
+
+The sheet has a panel for each of up to six gates: any that a skier missed, and then those where the aimer lost most. `--gates 9,3,4` picks one to six instead. The planner has a solid line and a ring where his turn starts, and the aimer has dashes and a diamond. Each panel has its own scale, so count squares from the pole. They're a metre across, unless the panel says otherwise.
+
 ## What's proved
 
 The proofs cover every race that runs to its end. They don't rule out a crash.
@@ -41,6 +56,9 @@ The proofs cover every race that runs to its end. They don't rule out a crash.
 - Before any one step, the heading that the aimer wants depends on no gate but the next. Which heading that is, and that his steps lead to the right gate, are only tested.
 - If no line is found, every wide sweep of the search has been tried, and neither they nor the aimer got further than the run that's shown.
 - The picture and the table are made from one race, which was held on the course that was read. Reading it, with any `--carve` and `--skid`, is only tested, and so is all that they show.
+- A lesson's table and sheet are made from that same race, and each skier's turns are measured on his own run. Where a turn starts, its figures, and printing and drawing them are only tested.
+- A finisher's skids by turn add up exactly to the degrees that his result gives. Working out those degrees, and which turn gets which, are only tested.
+- A skier has a turn at each gate that he passed, or shares one if the gate before has the same side. He has none at or after the gate that he missed.
 
 ## What's only tested
 
@@ -53,4 +71,7 @@ The proofs cover every race that runs to its end. They don't rule out a crash.
   - test/skiers.py follows each skier's place, time, lean, skis, spray and track, and checks that he keeps clear of the poles and that the map and both cameras agree.
   - test/scoreboard.py reads each camera's times and the gap chart, just before and after each gate.
   - test/markers.py checks the poles, flags, start and finish, and where and when a miss is marked.
+- A lesson's figures, against a slow model on 1500 random runs, and the choice of gates for the sheet.
+- That asking for a lesson changes no time and nothing in the animation, and that the sheet never replaces the course or the animation.
+- The sheet. On twelve courses, test/sheet.py reads back its figures, tracks, skids, starts and misses, and judges them against the tables and the animation. It also checks that every mark is inside its panel and that no words overlap, by estimating their widths in Helvetica.
 - That odd courses don't crash it. Indexes and arithmetic are checked at run time, and so is the order of a course's gates. slow/largest.sh runs the largest course through the program that `PROGRAM` names.

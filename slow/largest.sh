@@ -13,7 +13,9 @@ awk 'BEGIN {
   }
 }' > course
 
-"$PROGRAM" course > out
+"$PROGRAM" course --lesson sheet.svg > out
 grep -q '^Gate 769 ' out
 grep -q '^The planner wins' out
 tail -n 1 race.svg | grep -q '</svg>'
+test "$(grep -c '^Gate 769 ' out)" = 2
+test "$(grep -c '<g id="gate-' sheet.svg)" = 6
