@@ -1,8 +1,7 @@
 # Notes
 
 ## Open questions about the spec
-- **What should a panel do with a turn that starts too far from its pole for a metre grid?** A turn can start hundreds of metres up the hill, and the panel has to show that start to scale. Where lines a metre apart would be under 1 mm apart on paper, which takes a view over about 70 m long or 45 m wide, they're drawn every 10, 100 or 1000 m instead. Each panel says how large its squares are.
-- **May the animation be written when the sheet is refused?** On a disk that ignores case, nothing shows that `Race.svg` is `race.svg` until one of them exists. That clash is found just after the animation is saved, so the exit is 2 and the animation is kept, though the ticket says to write nothing.
+- **Should a skater pay for a skid?** The ticket ends every slow step with no rise at 2 m/s. On a flat that would make a skid free, since the carved turn ends at 2 m/s too, and SPEC.md and rule 3 say that it always costs speed. So the rule is kept where they clash: if even the carved turn would end at just 2 m/s, the skid takes its usual share of that 2 m/s. The step's time still goes by the mean of its two speeds, and his next carved step with no rise brings him back up. A skid that wastes all of his speed stops him there. If the carved turn would end above 2 m/s there's no clash, and any skid leaves him at least 2 m/s.
 
 ## Rules that must always hold
 1. A run only gets a finishing time if it passed every gate, in order, on the correct side.
@@ -18,6 +17,7 @@
 11. A finisher's skids by turn add up exactly to the degrees that his result gives.
 12. Every figure and mark of a lesson comes from the runs that were timed, and nobody is given a turn at or after a gate that he missed.
 13. Asking for a lesson changes no time, and nothing in the animation.
+14. Skating never takes a skier above 2 m/s, and never helps him on a step where the ground rises.
 
 ## Other rules
 - A gate is one turning pole and a side, with no outer pole. It needs half a metre of slope on its open side. Left and right are as seen from the finish, so the picture's left is the skier's right.
@@ -26,11 +26,14 @@
 - He turns toward that heading as hard as he can, and goes straight down after the last gate. If he can't come round in time, he misses.
 - There's one exception to turning as hard as he can. On skis that carve tighter than 3 m, toward a gate that's less than 20 cm below the one before, he doesn't steepen a heading that's already over 50 degrees. That keeps him off a pole that he's level with but not yet past (rule 9). He can't look back at it (rule 10), so he also holds back in some such places where the turn would have been safe.
 - The tightest skid has a radius of 3 m, or the carving limit if that's smaller. A turn's radius is measured on the map.
-- A skid wastes a percentage of the speed for each degree turned beyond what the skis could have carved. A waste of 0 is refused, since a tight turn must always cost speed. The degrees of one step are added up, so a very wasteful skid can stop a skier dead, and he doesn't set off again.
+- A skid wastes a percentage of the speed for each degree turned beyond what the skis could have carved. A waste of 0 is refused, since a tight turn must always cost speed. The degrees of one step are added up, so a very wasteful skid can stop a skier dead, and he doesn't set off again. With `--skate`, that only happens where the ground rises, or as the open question says.
 - The search makes three wide sweeps and then gives up, so it can overlook a way that needs the tightest skids and has only centimetres to spare.
 - A skier who misses a gate skis on in the picture, but gets no more times. One who runs out of speed or leaves the slope misses the next gate, or the finish.
 - If no line is found, the table and the picture still show the attempt that got furthest. That's the one that passed most gates, and of those, the one that got furthest down toward the next.
-- Both skiers push off at 2 m/s, straight down the map. They never pole, skate or leave the snow, and never head more than about 78 degrees from straight down the map.
+- Both skiers push off at 2 m/s, straight down the map. They never pole or leave the snow, only skate with `--skate`, and never head more than about 78 degrees from straight down the map.
+- With `--skate`, a skier may skate on any step along which the ground never rises. Level ground counts, at any height, and any rise at all rules it out, however low or short.
+- If such a step would end below 2 m/s, or he'd run out of speed on it, it ends at 2 m/s (but see the open question about skids). It then takes its length over the snow, divided by the mean of the speeds at its two ends. He glides the whole of any other step.
+- With `--skate`, the line about the gates and the skis ends with `Both skiers may skate.` in the table and both pictures, and fits in them. A skier who skates is drawn like any other.
 - Snow friction is 0.06 of the load, which a turn adds to, so even a carved turn is slightly slower than going straight. Air drag is that of a 50 kg skier.
 - Heights between the grid's points are blended in straight lines.
 - A run is made of steps, which each go up to a metre down the map. A step meets the ground along the straight line between its ends. A skier who halts is shown at the end of his last whole step, which can be a few metres short of the edge or the rise that halted him.
@@ -44,13 +47,15 @@
 - A turn is measured at the run's start and the ends of its steps, with headings in degrees, positive toward the gate's open side. Ranges include both ends.
 - His widest heading is the greatest from the level of the gate before, or the start, to this pole's. The turn starts at the last of those points that's within 2 degrees of it.
 - The turn's reach ends level with the next gate that has the other side or that he missed, or else where his run ends. His final heading is the least from this pole's level to there.
-- A turn's skids run from its start to the next turn's. The first also takes all before it, and the last runs to the end of its reach. `skid` is the difference between two running totals, each rounded to a whole degree. `lost` adds up how much slower each of those steps ends than if it were carved.
+- A turn's skids run from its start to the next turn's. The first also takes all before it, and the last runs to the end of its reach. `skid` is the difference between two running totals, each rounded to a whole degree. `lost` adds up how much slower each of those steps ends than if it were carved, with any skating that he'd do then.
 - A turn of under 5 degrees, from widest to final, has no `above`, `out` or `early` and no mark on the sheet, though its start still divides the skids.
 - Halves are rounded away from zero, and -0.0 is never printed.
 - The sheet has any gate that a skier is said to have missed, and then those with the aimer's largest `lost` as printed, counting `-` as 0, up to six. The earlier gate wins a tie. A missed finish takes no panel, and is told at the top of the page.
 - The sheet is a still SVG on one white, upright A4 page, with its gates in course order. Every mark is inside its panel, no words overlap, and the skiers can be told apart in black and white.
 - Each panel has its own scale, and its grid runs through the pole. It takes in the turns' starts, both skiers as they're level with the pole, any miss of that gate, and those of the turns' skids that are within 15 m of the pole. A shared turn's start is marked only at its first gate.
+- A panel's grid squares are 1 m, unless its lines would be under 1 mm apart on paper, which takes a view over about 70 m long or 45 m wide. Then they're 10, 100 or 1000 m. Each panel says how large they are.
 - A long name is set smaller on the sheet, and is cut after 100 characters.
-- A lesson is refused, with nothing written, on a course with no gates, or if the sheet would replace the course or the animation under any name, even if the animation isn't there yet (but see the open question about case). So is `--gates` without `--lesson`, with a repeat, or with anything but one to six of the course's gate numbers and the commas between them.
+- A lesson is refused, with nothing written, on a course with no gates, or if the sheet would replace the course or the animation under any name, even if the animation isn't there yet. So is `--gates` without `--lesson`, with a repeat, or with anything but one to six of the course's gate numbers and the commas between them.
+- On a disk that ignores case, a clash such as `Race.svg` with `race.svg` may only show once the animation is saved. The sheet is still refused, and the animation is kept.
 - The animation is saved before the sheet. If the sheet can't be saved, no tables are printed.
 - If no line is found, the lesson is on the attempt that's shown.
