@@ -93,6 +93,60 @@ fn Axis.pass(edit self, share: F64) {
   if @next_line <= share { @next_line += 1.0 / (@to - @from).abs() }
 }
 
+// Whether the ground rises anywhere along the straight way to a place further down the map. This
+// works in whole numbers and not with `follow`, whose pieces can hide a slight rise, and whose
+// rounding can make one out of level ground.
+pub fn Slope.rises_between(self, from: Place, to: Place) -> Bool {
+  require from.x <= @width, to.x <= @width, from.y < to.y <= @length
+
+  // Places are scaled so that each cell is as wide and as long as the whole slope.
+  (x, y) = (from.x * (@columns - 1), from.y * (@rows - 1))
+  (across, down) = (to.x * (@columns - 1) - x, to.y * (@rows - 1) - y)
+  var column = if across < 0 { (x - 1) / @width } else { min(x / @width, @columns - 2) }
+  var row = y / @length
+
+  // The way is counted in ticks, which are so short that it meets each grid line at a whole one.
+  ticks = max(across.abs(), 1) * down
+  var done = 0
+  while done < ticks {
+    (left, top) = (column * @width, row * @length)
+    to_side = if across < 0 { x - left } else { left + @width - x }
+    at_side = if across == 0 { ticks } else { to_side * down }
+    at_bottom = (top + @length - y) * max(across.abs(), 1)
+    end = min(min(at_side, at_bottom), ticks)
+
+    // Within a cell the gradient changes evenly, so it's greatest at one end of the way across it.
+    cell = @cell(column, row)
+    at_first_tick = across * (cell.across * @length + cell.twist * (y - top))
+      + down * (cell.down * @width + cell.twist * (x - left))
+    each_tick = 2 * cell.twist * across.sign()
+    if at_first_tick + max(each_tick * done, each_tick * end) > 0 { return true }
+
+    if end == at_side { column += across.sign() }
+    if end == at_bottom { row += 1 }
+    done = end
+  }
+
+  false
+}
+
+// How many millimetres a cell rises along its top edge and down its left one, and how much more
+// it rises along its bottom edge than along its top.
+data Cell { across: i128, down: i128, twist: i128 }
+
+fn Slope.cell(self, column: Size, row: Size) -> Cell {
+  above = row * @columns + column
+  below = above + @columns
+  (across, down) = (@rise(above, above + 1), @rise(above, below))
+  Cell { across, down, twist: @rise(below, below + 1) - across }
+}
+
+// From one grid point to another. It's exact, since a course's heights are whole millimetres.
+fn Slope.rise(self, from: Size, to: Size) -> i128 {
+  millimetres = (@heights[to] - @heights[from]) * F64(metre)
+  millimetres.round().to_int() else panic("a course's heights are limited")
+}
+
 pub fn blend(from: F64, to: F64, share: F64) -> F64 { from + (to - from) * share }
 
 test "heights are exact at the grid's points, and blended between them" {

@@ -1,0 +1,87 @@
+import random
+
+// The sizes and the heights are in millimetres.
+fn ground(width: Extent, length: Extent, columns: Size, heights: [Int]) -> Slope {
+  rows = heights.size / columns
+  Slope { width, length, columns, rows, heights: heights.map(height => in_metres(height)) }
+}
+
+fn at(x: Distance, y: Distance) -> Place { Place { x, y } }
+
+test "level ground doesn't rise, at any height or heading, and nor does a contour" {
+  base = each(0, 1_850_700, -9_999_999, 9_990_001)
+  level = ground(21_000, 30_710, 8, List.filled(24, base))
+  for x in 0..=21_000 by 700 {
+    expect not level.rises_between(at(x, 15_000), at(10_001, 15_999))
+  }
+
+  // This plane falls as much down the map as it climbs toward the right.
+  tilted = ground(7000, 7000, 8, List.filled_by(64, i => base + 333 * (i % 8 - i / 8)))
+  for y in 0..6000 by 37 {
+    expect not tilted.rises_between(at(y + 1, y), at(y + 1000, y + 999))
+    expect tilted.rises_between(at(y, y), at(y + 1000, y + 999))
+  }
+}
+
+test "a way that only touches the foot of a bank doesn't rise" {
+  bank = ground(3000, 3000, 4, List.filled_by(16, i => if i % 4 == 3 or i >= 12 { 500 } else { 0 }))
+  expect not bank.rises_between(at(each(1000, 2000), 1000), at(each(1000, 2000), 2000))
+  expect bank.rises_between(at(2000, 1000), at(2001, 2000))
+  expect bank.rises_between(at(2000, 1001), at(2000, 2001))
+}
+
+test "the slightest rise counts, even if the way ends lower than it began" {
+  longest = ground(metre, max_distance, 2, [9_999_999, 9_999_999, 10_000_000, 10_000_000])
+  expect longest.rises_between(at(0, 0), at(0, 1))
+
+  // A lip that's 1 mm high and 2 mm long, in the middle of a step.
+  lip = ground(metre, metre, 2, List.filled_by(2002, i => if i / 2 == 501 {
+    501
+  } else {
+    1000 - i / 2
+  }))
+
+  expect lip.rises_between(at(0, 0), at(0, metre))
+  expect not lip.rises_between(at(0, 501), at(0, metre))
+
+  // Within one cell, the ground climbs for the first 2 mm of a diagonal and then falls.
+  crest = ground(metre, metre, 2, [0, 1, 1, -498])
+  expect crest.rises_between(at(0, 0), at(metre, metre))
+  expect not crest.rises_between(at(2, 2), at(metre, metre))
+}
+
+const samples = 2000
+
+// The exact height, times a constant, after `sample` equal parts of a way. Each grid point counts
+// for less with distance, and for nothing from a cell away.
+fn plain_height(slope: Slope, heights: [Int], from: Place, to: Place, sample: Int) -> i128 {
+  x = (from.x * samples + (to.x - from.x) * sample) * (slope.columns - 1)
+  y = (from.y * samples + (to.y - from.y) * sample) * (slope.rows - 1)
+  (width, length) = (slope.width * samples, slope.length * samples)
+  var total: i128 = 0
+  for i, height in heights {
+    across = max(width - (x - i % slope.columns * width).abs(), 0)
+    down = max(length - (y - i / slope.columns * length).abs(), 0)
+    total += i128(height) * across * down
+  }
+
+  total
+}
+
+// Places are on a coarse lattice, so that ways often follow grid lines and go through corners.
+test "on random ground, a way rises just if walking it in small parts ever goes up" {
+  var rng = random.new(1), rising = 0
+  for _ in 0..2000 {
+    (columns, rows, fall) = (2 + rng.below(4), 2 + rng.below(4), rng.below(4))
+    heights = List.filled_by(columns * rows, i => 1_850_700 + rng.below(4) - fall * (i / columns))
+    slope = ground(3000, 2000, columns, heights)
+    from = at(250 * rng.below(13), 250 * rng.below(5))
+    to = at(250 * rng.below(13), from.y + 250 + 250 * rng.below(4))
+    way = List.filled_by(samples + 1, sample => plain_height(slope, heights, from, to, sample))
+    goes_up = not way.reversed().is_sorted()
+    expect slope.rises_between(from, to) == goes_up
+    if goes_up { rising += 1 }
+  }
+
+  expect 500 < rising < 1500
+}
