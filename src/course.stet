@@ -1,4 +1,4 @@
-// What the coach sets: the slope, the gates and the skis.
+// What the coach sets: the slope, the gates, the skis, and whether the skiers may skate.
 import ./slope { Distance, Place, Slope, metre }
 
 // A skier has to keep this far from a pole, to have both skis on one side of it.
@@ -39,7 +39,14 @@ pub type Waste = Int where 1 <= it <= 100_000
 pub data Skis { carving_radius: Radius, waste: Waste }
 
 // The start is on the slope's top edge, and the finish is its whole bottom edge.
-pub data Course { name: Text, slope: Slope, start: Distance, gates: List<Gate>, skis: Skis }
+pub data Course {
+  name: Text,
+  slope: Slope,
+  start: Distance,
+  gates: List<Gate>,
+  skis: Skis,
+  may_skate: Bool = false,
+}
   where start <= slope.width,
     every gate in gates { 0 < gate.y < slope.length },
     every i in 1..gates.size { gates[i - 1].y < gates[i].y }

@@ -5,8 +5,8 @@ import ./slope { Distance, Place, Slope, in_metres, metre }
 
 pub const gravity = 9.81
 const snow_friction = 0.06
-const air_drag = 0.005  // Per metre. It's that of a 50 kg skier who stands fairly upright.
-const push_off = 2_000_000
+const air_drag = 0.005      // Per metre. It's that of a 50 kg skier who stands fairly upright.
+const push_off = 2_000_000  // It's also the speed that skating keeps up.
 
 // Even a skid can't turn more tightly than this radius.
 const skidding_radius = 3 * metre
@@ -25,6 +25,8 @@ pub type Speed = Int where it >= 0  // micrometres a second
 pub type Microseconds = Int where it >= 0
 
 pub data Skier { x: Distance, y: Distance, heading: Heading, speed: Speed, time: Microseconds }
+
+fn Skier.place(self) -> Place { Place { x: @x, y: @y } }
 
 pub fn at_start(course: Course) -> Skier {
   Skier { x: course.start, y: 0, heading: 0, speed: push_off, time: 0 }
@@ -139,16 +141,18 @@ fn after_skidding(skis: Skis, turn: Turn, speed: Speed) -> Speed {
 }
 
 // What a step would do on skis that could carve any turn. The speed is 0 if the skier stops.
-data Glide { speed: Speed, seconds: F64 }
+// `metres` is the whole step's length over the snow, even then.
+data Glide { speed: Speed, seconds: F64, metres: F64 }
 
 // This isn't given the skis, so that it can't charge for a skid.
 fn glide(slope: Slope, skier: Skier, turn: Turn, x: Distance) -> Glide {
   (length, curvature) = (turn.length(), turn.curvature())
-  var speed = skier.metres_a_second(), seconds = 0.0
-  slope.follow(Place { x: skier.x, y: skier.y }, Place { x, y: skier.y + turn.descent }, piece => {
-    if speed == 0.0 { return }
+  var speed = skier.metres_a_second(), seconds = 0.0, over_snow = 0.0
+  slope.follow(skier.place(), Place { x, y: skier.y + turn.descent }, piece => {
     on_map = length * piece.share
     metres = (on_map * on_map + piece.drop * piece.drop).sqrt()
+    over_snow += metres
+    if speed == 0.0 { return }
 
     // The snow carries the skier's weight and the force of the turn, and rubs in proportion. Each
     // force is multiplied here by the distance that it acts over.
@@ -164,12 +168,26 @@ fn glide(slope: Slope, skier: Skier, turn: Turn, x: Distance) -> Glide {
   Glide {
     speed: (speed * 1e6).to_int(low: 0) else panic("the slope's heights limit the speed"),
     seconds,
+    metres: over_snow,
   }
 }
 
+// Whether a skier skates on the step to a place, which would otherwise end at `speed`.
+fn skates(course: Course, skier: Skier, to: Place, speed: Speed) -> Bool {
+  course.may_skate and speed < push_off and not course.slope.rises_between(skier.place(), to)
+}
+
+// The speed that a skated step ends at. If carving would end at the push-off speed too, a skid
+// takes its share of that, or it would cost nothing.
+fn after_skating(skis: Skis, turn: Turn, carved: Glide) -> Speed {
+  if carved.speed > push_off { push_off } else { after_skidding(skis, turn, push_off) }
+}
+
 // How much slower a step ended than it would have if it were carved.
-pub fn lost_to_skid(slope: Slope, before: Skier, after: Skier) -> Speed {
-  glide(slope, before, turn_between(before, after), after.x).speed - after.speed
+pub fn lost_to_skid(course: Course, before: Skier, after: Skier) -> Speed {
+  glided = glide(course.slope, before, turn_between(before, after), after.x).speed
+  carved = if skates(course, before, after.place(), glided) { push_off } else { glided }
+  carved - after.speed
 }
 
 // Why a skier can't go on.
@@ -196,7 +214,9 @@ pub spec fn is_halt(course: Course, skier: Skier, turn: Turn, halt: Halt) -> Boo
 // loses nothing to skidding.
 pub spec fn is_charged_fairly(course: Course, before: Skier, after: Skier) -> Bool {
   turn = Turn { from: before.heading, to: after.heading, descent: after.y - before.y }
-  carved = glide(course.slope, before, turn, after.x).speed
+  glided = glide(course.slope, before, turn, after.x).speed
+  is_skatable = course.may_skate and not course.slope.rises_between(before.place(), after.place())
+  carved = if is_skatable { max(glided, push_off) } else { glided }
   if is_tighter_than(turn, course.skis.carving_radius) {
     after.speed < carved
   } else {
@@ -219,11 +239,18 @@ pub fn step(course: Course, skier: Skier, heading: Heading, descent: Descent) ->
   if x < 0 or x > course.slope.width { return :halted(:left_slope) }
 
   carved = glide(course.slope, skier, turn, x)
-  speed = after_skidding(course.skis, turn, carved.speed)
+  unaided = after_skidding(course.skis, turn, carved.speed)
+  is_skated = skates(course, skier, Place { x, y: skier.y + descent }, unaided)
+  speed = if is_skated { after_skating(course.skis, turn, carved) } else { unaided }
   if speed == 0 { return :halted(:stopped) }
 
-  // What a skid wastes is lost evenly over the step, which lowers its mean speed.
-  seconds = carved.seconds * F64(skier.speed + carved.speed) / F64(skier.speed + speed)
+  seconds = if is_skated {
+    carved.metres / (F64(skier.speed + speed) / 2e6)
+  } else {
+    // What a skid wastes is lost evenly over the step, which lowers its mean speed.
+    carved.seconds * F64(skier.speed + carved.speed) / F64(skier.speed + speed)
+  }
+
   taken = (seconds * 1e6).round().to_int(low: 0) else panic("a skier who moves arrives")
   :moved(Skier { x, y: skier.y + descent, heading, speed, time: skier.time + taken })
 }

@@ -89,7 +89,7 @@ fn plain_height(ground: Slope, x: F64, y: F64) -> F64 {
   height
 }
 
-data PlainStep { x: F64, speed: F64, seconds: F64, turned: F64, wasted: F64 }
+data PlainStep { x: F64, speed: F64, seconds: F64, metres: F64, turned: F64, wasted: F64 }
 
 // Follows the arc in many short, straight pieces, and takes off the skid's waste at the end.
 fn plain_step(
@@ -103,7 +103,7 @@ fn plain_step(
   down = F64(descent) / 1000.0 / F64(pieces)
   curvature = (to - from) / (F64(descent) / 1000.0)
   var x = F64(skier.x) / 1000.0, y = F64(skier.y) / 1000.0, speed = F64(skier.speed) / 1e6
-  var seconds = 0.0, arc = 0.0
+  var seconds = 0.0, arc = 0.0, metres = 0.0
   for piece in 0..pieces {
     angle = (from + (to - from) * (F64(piece) + 0.5) / F64(pieces)).asin()
     (across, on_map) = (down * angle.tan(), down / angle.cos())
@@ -117,12 +117,13 @@ fn plain_step(
     x += across
     y += down
     arc += on_map
+    metres += along
   }
 
   turned = (to.asin() - from.asin()).abs()
   skidded = turned - arc * 1000.0 / F64(course.skis.carving_radius)
   wasted = max(skidded, 0.0).to_degrees() * F64(course.skis.waste) / 1000.0 / 100.0
-  PlainStep { x, speed: speed * (1.0 - wasted), seconds, turned, wasted }
+  PlainStep { x, speed: speed * (1.0 - wasted), seconds, metres, turned, wasted }
 }
 
 type Bump = Int where 0 <= it <= 100
@@ -206,6 +207,128 @@ test "what a skid lost is how much faster skis that can carve the turn leave it"
   nimble = on_skis(course, Skis { ..course.skis, carving_radius: metre })
   own = moved(step(course, skier, heading, metre))
   carved = moved(step(nimble, skier, heading, metre))
-  expect lost_to_skid(course.slope, skier, own) == carved.speed - own.speed
-  expect (lost_to_skid(course.slope, skier, own) > 0) == (heading.abs() > 100_000)
+  expect lost_to_skid(course, skier, own) == carved.speed - own.speed
+  expect (lost_to_skid(course, skier, own) > 0) == (heading.abs() > 100_000)
+}
+
+fn skating(course: Course) -> Course { Course { ..course, may_skate: true } }
+
+// Ground that's level across the hill, with a height for every half metre down it.
+fn profile(levels: [F64]) -> Course {
+  even = even_course(levels.size / 2, 0.0)
+  heights = List.filled_by(2 * levels.size, i => levels[i / 2])
+  Course { ..even, slope: Slope { ..even.slope, rows: levels.size, heights } }
+}
+
+test "on the flat, a skater ends a slow step at 2 m/s, in its length over his mean speed" {
+  flat = skating(even_course(10, 0.0))
+  (speed, time) = each((2_000_000, 500_000), (500_000, 800_000), (2_200_000, 476_190))
+  skier = Skier { ..at_start(flat), speed }
+  expect moved(step(flat, skier, 0, metre)) == Skier { ..skier, y: metre, speed: 2_000_000, time }
+}
+
+test "a skater who'd stop before a drop ends at 2 m/s, and is timed over all of the snow" {
+  ledge = profile([1.2, 1.2, 0.0])
+  skier = Skier { ..at_start(ledge), speed: 400_000 }
+  expect step(ledge, skier, 0, metre) == :halted(:stopped)
+  expect moved(step(skating(ledge), skier, 0, metre))
+    == Skier { ..skier, y: metre, speed: 2_000_000, time: 1_500_000 }  // 1.8 m at 1.2 m/s
+}
+
+test "a skater glides the whole of a step with a rise, and gets back to 2 m/s on the next" {
+  lip = profile([1.0, 1.001, 0.99, 0.99, 0.99])
+  over = moved(step(skating(lip), at_start(lip), 0, metre))
+  expect over == moved(step(lip, at_start(lip), 0, metre)) and over.speed < 1_800_000
+  expect moved(step(skating(lip), over, 0, metre)).speed == 2_000_000
+  expect step(skating(lip), Skier { ..at_start(lip), speed: 500_000 }, 0, metre)
+    == :halted(:stopped)
+}
+
+test "a skid costs a skater its share of 2 m/s, where carving would leave him no faster" {
+  flat = skating(even_course(10, 0.0))
+  skier = Skier { ..at_start(flat), speed: each(100_000, 2_000_000, 2_200_000) }
+  expect moved(step(flat, skier, 100_000, metre)).speed == 2_000_000
+  expect moved(step(flat, skier, 100_001, metre)).speed < 2_000_000
+
+  skidded = moved(step(flat, skier, 300_000, metre))
+  expect skidded.speed == 1_860_339 and lost_to_skid(flat, skier, skidded) == 139_661
+  expect step(on_skis(flat, Skis { ..flat.skis, waste: 10_000 }), skier, 300_000, metre)
+    == :halted(:stopped)
+}
+
+test "where carving would leave him above 2 m/s, even a hockey stop leaves a skater at 2" {
+  flat = skating(even_course(10, 0.0))
+  wasteful = on_skis(flat, Skis { ..flat.skis, waste: each(4000, 100_000) })
+  skier = Skier { ..at_start(flat), speed: 3_000_000 }
+  skidded = moved(step(wasteful, skier, 300_000, metre))
+  expect skidded.speed == 2_000_000
+  expect lost_to_skid(wasteful, skier, skidded) > 700_000
+}
+
+// Terraces with a few low bumps, on a grid whose cells may be much smaller than a step.
+fn terraced_course(edit rng: random.Rng) -> Course {
+  (columns, rows) = (2 + rng.below(8), 2 + rng.below(8))
+  var heights = List<F64>(), level = 1_850_700
+  for _ in 0..rows {
+    for _ in 0..columns {
+      heights.push(in_metres(level + if rng.below(8) == 0 { 30 } else { 0 }))
+    }
+
+    level -= [0, 0, 10, 60][rng.below(4)]
+  }
+
+  ground = Slope { width: 12 * metre, length: 2 * metre, columns, rows, heights }
+  skis = Skis { carving_radius: 3 * metre + rng.below(10 * metre), waste: 1 + rng.below(3000) }
+  Course { ..even_course(2, 0.0), slope: ground, start: 6 * metre, skis }
+}
+
+// Whether the ground rises is tested against a model of its own, in slope.tests.
+test "on terraces, skating changes just the steps that the rules say, and as they say" {
+  var rng = random.new(1), skated = 0, charged = 0, refused = 0
+  for _ in 0..3000 {
+    gliding = terraced_course(edit rng)
+    skier = Skier {
+      x: 5 * metre + rng.below(2 * metre),
+      y: rng.below(metre),
+      heading: rng.below(1_200_000) - 600_000,
+      speed: 1 + rng.below(3_000_000),
+      time: 0,
+    }
+
+    descent = 100 + rng.below(901)
+    wanted = skier.heading + rng.below(400_000) - 200_000
+    heading = turn_toward(gliding.skis, skier.heading, wanted, descent)
+    unaided = step(gliding, skier, heading, descent)
+    outcome = step(skating(gliding), skier, heading, descent)
+    end = moved(step(gliding, Skier { ..skier, speed: 9_000_000 }, heading, descent)).place()
+    is_slow = speed_after(unaided) < 2.0
+    if not is_slow or gliding.slope.rises_between(skier.place(), end) {
+      expect outcome == unaided
+      if is_slow { refused += 1 }
+      continue
+    }
+
+    nimble = on_skis(gliding, Skis { ..gliding.skis, carving_radius: metre })
+    plain = plain_step(gliding, skier, heading, descent)
+    wasted = if speed_after(step(nimble, skier, heading, descent)) > 2.0 {
+      0.0
+    } else {
+      plain.wasted
+    }
+
+    next = moved(outcome)
+    expect next.place() == end and speed_after(unaided) <= next.metres_a_second() <= 2.0
+    expect next.metres_a_second().is_near(2.0 * (1.0 - wasted), 0.001)
+
+    mean = (skier.metres_a_second() + next.metres_a_second()) / 2.0
+    expect (F64(next.time) / 1e6 * mean).is_near(plain.metres, 0.002)
+    skated += 1
+    if wasted > 0.0 { charged += 1 }
+  }
+
+  expect skated > 1000 and charged > 300 and refused > 300
+}
+
+fn speed_after(outcome: Step) -> F64 {
+  if outcome is :moved(skier) { skier.metres_a_second() } else { 0.0 }
 }

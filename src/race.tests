@@ -120,3 +120,26 @@ test "no line leads through a bank whose top is higher than the start" {
   race = hold(Course { ..even, slope: Slope { ..even.slope, columns: 41, heights } }, 16)
   expect race.planner.verdict.outcome is :missed(referee.Miss { gate: 0, .. })
 }
+
+test "skaters cross the flat, and the planner still takes the shorter way" {
+  flat = even_course(30, 0.0, [gate(22, 10, :right), gate(18, 20, :left)])
+  race = hold(Course { ..flat, may_skate: true }, 8)
+  expect 1500 < time_of(race.planner) < time_of(race.aimer)
+  for run in [race.planner, race.aimer] {
+    expect run.track.points.all(skier => skier.speed <= 2_000_000)
+  }
+}
+
+test "the planner skates round a low mound that stops the aimer" {
+  flat = even_course(20, 0.0)
+  heights = List.filled_by(21 * 11, i => if i == 5 * 21 + 10 { 0.3 } else { 0.0 })
+  ground = Slope { ..flat.slope, columns: 21, rows: 11, heights }
+  race = hold(Course { ..flat, slope: ground, may_skate: true }, 8)
+  expect race.aimer.verdict.outcome == :missed(referee.Miss { gate: 0, fault: :halted(:stopped) })
+  expect time_of(race.planner) < 1050
+}
+
+test "skating changes nothing on a hill that climbs all the way, or one that's steep enough" {
+  course = even_course(30, each(-0.001, 8.0), [gate(22, 10, :right), gate(19, 20, :left)])
+  expect hold(Course { ..course, may_skate: true }, 8) == hold(course, 8)
+}

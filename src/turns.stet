@@ -144,7 +144,7 @@ fn onset_at(course: Course, track: Track, number: Size, reach: Size) -> Onset? {
 fn speed_lost(course: Course, points: [Skier]) -> Int {
   var lost = 0
   for i in 1..points.size {
-    lost += physics.lost_to_skid(course.slope, points[i - 1], points[i])
+    lost += physics.lost_to_skid(course, points[i - 1], points[i])
   }
 
   nearest(lost * 36, 1_000_000)

@@ -166,7 +166,8 @@ fn Model.entry(self, number: Int) -> Entry {
 }
 
 // Gates are from a millimetre to 6 m apart, and the skier swerves at random. Most are easy to pass.
-fn random_run(edit rng: random.Rng) -> (Course, Run) {
+// Skaters get a gentler slope, on which they often need to skate.
+fn random_run(edit rng: random.Rng, may_skate: Bool) -> (Course, Run) {
   var gates = List<Gate>(), y = 0
   for _ in 0..1 + rng.below(7) {
     y += if rng.below(5) == 0 { 1 } else { 1 + rng.below(6000) }
@@ -176,15 +177,17 @@ fn random_run(edit rng: random.Rng) -> (Course, Run) {
   }
 
   skis = Skis { carving_radius: 1000 + rng.below(20_000), waste: 1 + rng.below(2000) }
-  course = Course { ..even_course(45, 1.0 + 20.0 * rng.float(), gates), skis }
+  drop = 1.0 + (if may_skate { 5.0 } else { 20.0 }) * rng.float()
+  course = Course { ..even_course(45, drop, gates), skis, may_skate }
   swing = [8.0, 40.0, 150.0][rng.below(3)]
   (course, steered(course, List.filled_by(50, _ => swing * (rng.float() - 0.5))))
 }
 
 test "the turns of random runs agree with a slow model" {
+  may_skate = each(false, true)
   var rng = random.new(1), finishers = 0, skidded = 0
   for _ in 0..1500 {
-    (course, run) = random_run(edit rng)
+    (course, run) = random_run(edit rng, may_skate)
     entries = measure(course, run)
     expect entries == List.filled_by(course.gates.size, i => Model { course, run }.entry(i))
     if run.verdict.outcome is :finished(_) { finishers += 1 }
