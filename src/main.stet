@@ -1,4 +1,5 @@
-// gateline COURSE [-o FILE] [--carve METRES] [--skid PERCENT] [--lesson FILE [--gates LIST]]
+// gateline COURSE [-o FILE] [--carve METRES] [--skid PERCENT] [--skate]
+//   [--lesson FILE [--gates LIST]]
 import cli
 import file_details
 import io
@@ -17,6 +18,7 @@ data Options {
   out: cli.File?,     // where to save the animation, in place of race.svg
   carve: Text?,       // the radius of the tightest carved turn, in place of the course's
   skid: Text?,        // the speed lost for each degree of skid, in place of the course's
+  skate: Bool,        // let both skiers skate at 2 m/s where the ground doesn't rise
   lesson: cli.File?,  // show where each turn starts, and save a sheet of it here
   gates: Text?,       // one to six gates for the sheet, as in 9,3,4
 }
@@ -61,6 +63,7 @@ fn read_course(options: Options) -> Course {
       course_file.parse_waste(word) else fail Failure.bad_input("--skid: {course_file.waste_rule}")
   }
 
+  course.may_skate = options.skate
   course
 }
 

@@ -658,3 +658,17 @@ test "a lesson that can't be given prints nothing, and says why" with scenarios 
     expect result.exit_code == exit_code and result.stdout == "" and result.stderr.contains(word)
   })
 }
+
+test "--skate takes no value, and is told in the table and both pictures" with scenarios {
+  with_course(short, () => {
+    line = "0.6% of the speed. Both skiers may skate."
+    results = short_results.replace("0.6% of the speed.", line)
+    expect run_command("--skate course") == CommandResult { stdout: results }
+    expect run_command("course --skate --lesson sheet.svg").exit_code == 0
+    for name in ["race.svg", "sheet.svg"] {
+      expect read_file(name) is some(svg) and svg.contains("{line}</text>")
+    }
+
+    expect run_command("course --skate=yes").exit_code == 2
+  })
+}

@@ -33,7 +33,9 @@ pub fn describe_course(course: Course) -> Text {
   radius = F64(course.skis.carving_radius) / 1000.0
   waste = F64(course.skis.waste) / 1000.0
   gates = course.gates.size.with_noun("gate", "gates")
-  "{gates}. The skis carve down to {radius} m, and a degree of skid wastes {waste}% of the speed."
+  line =
+    "{gates}. The skis carve down to {radius} m, and a degree of skid wastes {waste}% of the speed."
+  if course.may_skate { line + " Both skiers may skate." } else { line }
 }
 
 pub fn checkpoint_name(course: Course, number: Size) -> Text {
