@@ -5,8 +5,8 @@ import ./slope { Distance, Place, Slope, in_metres, metre }
 
 pub const gravity = 9.81
 const snow_friction = 0.06
-const air_drag = 0.005      // Per metre. It's that of a 50 kg skier who stands fairly upright.
-const push_off = 2_000_000  // It's also the speed that skating keeps up.
+const air_drag = 0.005          // Per metre. It's that of a 50 kg skier who stands fairly upright.
+pub const push_off = 2_000_000  // It's also the speed that skating keeps up.
 
 // Even a skid can't turn more tightly than this radius.
 const skidding_radius = 3 * metre

@@ -1,5 +1,6 @@
 import random
 import ./course { Gate, Skis }
+import ./course_file
 import ./physics
 import ./samples { even_course, gate }
 import ./slope { Slope }
@@ -142,4 +143,22 @@ test "the planner skates round a low mound that stops the aimer" {
 test "skating changes nothing on a hill that climbs all the way, or one that's steep enough" {
   course = even_course(30, each(-0.001, 8.0), [gate(22, 10, :right), gate(19, 20, :left)])
   expect hold(Course { ..course, may_skate: true }, 8) == hold(course, 8)
+}
+
+// A search that took a slow skater to stay slow found nothing quicker than 15.56 s here.
+test "the planner gives up speed that skating will soon bring back" {
+  course = course_file.parse("""
+    slope 20 30
+    carve 20
+    skid 3
+    gate 10.76 10.81 right
+    gate 8.07 18.76 left
+    gate 10.86 25.35 right
+    heights 10 10 10 10
+    heights 8.8 8.87 8.8 8.8
+    heights 8.8 8.8 8.899 8.8
+    heights 8.8 8.8 8.8 8.8
+    heights 8.8 8.8 8.8 8.835
+    """)
+  expect time_of(hold(Course { ..course, may_skate: true }).planner) < 1440
 }

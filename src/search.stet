@@ -15,7 +15,8 @@ import ./track { Stretch, Track }
 pub type Resolution = Int where 2 <= it <= 128
 
 // Speed is worth the time that it would save over a horizon, which is in metres.
-const horizons = [8.0, 45.0]
+const far_horizon = 45.0
+const horizons = [8.0, far_horizon]
 
 // Where a sweep looks most closely after one step.
 pub data Mark { x: Int, heading: Int }
@@ -97,7 +98,7 @@ fn advance(course: Course, crowd: [Racer], stretch: Stretch, edit cells: Cells) 
       heading = physics.turn_toward(course.skis, from.heading, wanted, stretch.descent)
       :moved(skier) = physics.step(course, from, heading, stretch.descent) else continue
       if nearby.any(gate => referee.is_spoiled_by(gate, from, skier)) { continue }
-      cells.offer(Racer { skier, parent: u16(parent) }, remaining)
+      cells.offer(Racer { skier, parent: u16(parent) }, remaining, course.may_skate)
     }
   }
 }
@@ -147,16 +148,23 @@ fn Cells.headings_to_try(self) -> List<Int> {
   [@mark.heading, @mark.heading - nudge, @mark.heading + nudge]
 }
 
-fn Cells.offer(edit self, racer: Racer, remaining: F64) {
+fn Cells.offer(edit self, racer: Racer, remaining: F64, may_skate: Bool) {
   skier = racer.skier
   across = band(skier.x - @mark.x, @spread.x, @resolution)
   turned = band(skier.heading - @mark.heading, @spread.heading, @resolution)
   for lane, horizon in horizons {
-    cost = F64(skier.time) / 1e6 + min(horizon, remaining) / skier.metres_a_second()
+    cost = F64(skier.time) / 1e6 + min(horizon, remaining) / pace(skier, horizon, may_skate)
     edit slot = @slots[(across * @resolution + turned) * horizons.size + lane]
     if slot is some(held) and held.cost <= cost { continue }
     slot = Slot { racer, cost }
   }
+}
+
+// The metres a second that a skier is reckoned to keep up as far as a horizon. A slow skater soon
+// gets back to the push-off speed, but close by he may need his own to get over a rise.
+fn pace(skier: Skier, horizon: F64, may_skate: Bool) -> F64 {
+  recovers = may_skate and horizon == far_horizon and skier.speed < physics.push_off
+  if recovers { F64(physics.push_off) / 1e6 } else { skier.metres_a_second() }
 }
 
 // Sorts any offset into one of `count` bands, which are narrowest around 0.
