@@ -40,6 +40,7 @@ test "any course that's accepted is raced, reported and drawn" (
   sizes: [Extreme; 5],
   heights: [Extreme; 6],
   poles: [(Extreme, Extreme, Bool); 3],
+  may_skate: Bool,
 ) {
   width = sizes[0].pick([1.0, 12.0, 10_000.0])
   length = sizes[1].pick([3.0, 4.001, 9.0])
@@ -57,7 +58,7 @@ test "any course that's accepted is raced, reported and drawn" (
     text += if is_left { "left\n" } else { "right\n" }
   }
 
-  course = course_file.parse(text)
+  course = Course { ..course_file.parse(text), may_skate }
   runs = race.hold(course, 4)
   taught = lesson.prepare(course, runs, none)
   var output = report.write(course, runs) + draw(course, runs).replace("indefinite", "")

@@ -29,7 +29,7 @@ data Sheet { course: read Course, race: read Race, lesson: read Lesson }
 
 pub fn draw(course: Course, race: Race, lesson: Lesson) -> Text {
   sheet = Sheet { course, race, lesson }
-  skis_size = if course.may_skate { 2.6 } else { 3.2 }  // Skating makes that line a quarter longer.
+  skis_size = if course.may_skate { 2.8 } else { 3.2 }  // Skating makes that line a quarter longer.
   page: Html = """
     <svg xmlns="http://www.w3.org/2000/svg" width="210mm" height="297mm" viewBox="0 0 210 297" font-family="Helvetica, Arial, sans-serif" font-size="2.8">
     <title>{course.name}</title>

@@ -28,6 +28,7 @@ def zigzag(count, offset):
 
 
 # Each course comes with words that its results have, so that it goes on testing what it's here for.
+# Any options follow those.
 COURSES = [
     ((EXAMPLES / "club-hill.txt").read_text(), "The planner wins"),
     ((EXAMPLES / "hairpin.txt").read_text(), "The aimer missed gate 5: wrong side"),
@@ -39,6 +40,7 @@ COURSES = [
     (course("16 40", ["10 10 right"], ["5 5", "0 0", "6 6"]), "planner missed the finish: ran out"),
     (course("12 24", ["11 8 right", "8 18 left"], ["8 8", "0 0"]), "aimer missed gate 2: left the"),
     (course("30 40", ["15 12 right", "5 20 left"], ["12 12", "0 0"]), " -0."),
+    ((EXAMPLES / "flat-start.txt").read_text(), "The planner wins", "--skate"),
 ]
 
 
@@ -80,9 +82,10 @@ class Frame:
 
 
 class Race:
-    def __init__(self, text, words):
+    def __init__(self, text, words, *options):
         Path("course").write_text(text)
-        run = subprocess.run([os.environ["PROGRAM"], "course"], capture_output=True, text=True)
+        self.command = [os.environ["PROGRAM"], *options, "course"]
+        run = subprocess.run(self.command, capture_output=True, text=True)
         self.printed = run.stdout
         assert words in self.printed, (words, run)
         assert run.returncode == ("The planner missed" in self.printed), run
@@ -155,8 +158,8 @@ def is_near(a, b):
 
 
 def check_each(*checks):
-    for number, (text, words) in enumerate(COURSES):
+    for number, (text, words, *options) in enumerate(COURSES):
         print(f"course {number}: {words}")
-        race = Race(text, words)
+        race = Race(text, words, *options)
         for check in checks:
             check(race)

@@ -1,20 +1,21 @@
 #!/usr/bin/env python3
 # Reads back the lesson's sheet, and judges it against the printed tables and the animation.
-import os
 import re
 import subprocess
 import xml.etree.ElementTree as xml
 from itertools import combinations
 from pathlib import Path
 
-from races import COURSES, ROLES, Race, course, points_of
+from races import COURSES, ROLES, Race, course, points_of, zigzag
 from viewer import numbers, tag
 
-# A turn that starts far from its pole, a long name, and skiers who stop long before a gate.
+# A turn that starts far from its pole, a long name, skiers who stop long before a gate, and
+# skaters who skid on the flat, with a line about the skis that's about as long as it can be.
 FAR = ["130 200 right", "100 400 left", "20 401 left"]
 EXTREMES = [
     (f"name {'W' * 150}\n" + course("200 420", FAR, ["99 99", "0 0"], "carve 900\nskid 0.4"), "gate 3"),
     (course("20 900", ["9 1 right", "12 890 left"], ["0 0", "0 0"]), "ran out of speed"),
+    (course("20 60", zigzag(12, 0), ["0 0", "0 0"], "carve 888.888\nskid 0.888"), "wins", "--skate"),
 ]
 
 
@@ -150,9 +151,19 @@ def check_run(race, view, role, gate, cells):
     assert all(abs(miss - last) < 0.1 and view.shows(miss) for miss in misses)
 
 
+# The line about the gates and the skis is the table's, and keeps within each picture's margins.
+def check_skis_line(race, page):
+    line = race.printed.splitlines()[1]
+    assert line.endswith(" Both skiers may skate.") == ("--skate" in race.command)
+    for picture, right in [(page, 200), (xml.parse("race.svg").getroot(), 1176)]:
+        [text] = [text for text in picture.findall("{*}text") if text.text == line]
+        [box] = boxes(text)
+        assert box[2] <= right, box
+
+
 def check_lesson(race):
     animation = Path("race.svg").read_bytes()
-    command = [os.environ["PROGRAM"], "course", "--lesson", "sheet.svg"]
+    command = [*race.command, "--lesson", "sheet.svg"]
     printed = subprocess.run(command, capture_output=True, text=True).stdout
     assert printed.startswith(race.printed) and Path("race.svg").read_bytes() == animation
     rows = [row.split() for row in re.findall(r"^Gate \d+(.*)$", printed[len(race.printed) :], re.M)]
@@ -166,6 +177,7 @@ def check_lesson(race):
     assert len(panels) == len(listed) == min(len(rows), 6)
     assert all(int(number) in listed for number in re.findall(r"missed gate (\d+)", printed))
     check_layout(page, panels)
+    check_skis_line(race, page)
     for number, panel in zip(listed, panels):
         words = " ".join(text.text for text in panel.findall(".//{*}text"))
         assert words.startswith(f"{number} Gate {number} ")
@@ -177,6 +189,6 @@ def check_lesson(race):
             check_run(race, view, role, number - 1, cells)
 
 
-for number, (text, words) in enumerate(COURSES + EXTREMES):
+for number, (text, words, *options) in enumerate(COURSES + EXTREMES):
     print(f"course {number}: {words}")
-    check_lesson(Race(text, words))
+    check_lesson(Race(text, words, *options))
