@@ -269,3 +269,36 @@ pub proof fn carving_is_fastest(course: Course, carvers: Skis, skier: Skier, tur
       and (carved.speed > next.speed) == is_tighter_than(turn, course.skis.carving_radius)
   }
 }
+
+// Skating only makes a difference to a step on which the ground never rises, and which would have
+// ended below 2 m/s or stopped him. It never takes him above 2 m/s, or off the line that he steers.
+pub proof fn skating_is_limited(course: Course, skier: Skier, turn: Turn) {
+  require turn.from == skier.heading, not course.may_skate
+  require (turn.to - turn.from).abs() <= turning_limit(course.skis, turn.descent)
+
+  claim if step(course, skier, turn.to, turn.descent) returns glided
+      and step(Course { ..course, may_skate: true }, skier, turn.to, turn.descent) returns skated
+      and skated != glided
+      and skated is :moved(next) {
+    next.speed <= 2_000_000
+      and not course.slope.rises_between(skier.place(), next.place())
+      and (glided == :halted(:stopped)
+        or glided is :moved(slow) and slow.speed < 2_000_000 and slow.place() == next.place())
+  }
+}
+
+// Where the ground never rises, a skater who carves is never stopped or left below 2 m/s. Nor is
+// one who skids, if carving would have left him above it.
+pub proof fn skating_keeps_up_speed(course: Course, skier: Skier, turn: Turn, to: Place) {
+  require turn.from == skier.heading, course.may_skate
+  require (turn.to - turn.from).abs() <= turning_limit(course.skis, turn.descent)
+  require to.x == skier.x + turn.drift(), to.y == skier.y + turn.descent
+  require to.x <= course.slope.width, to.y <= course.slope.length, skier.x <= course.slope.width
+  require not course.slope.rises_between(skier.place(), to)
+
+  claim if step(course, skier, turn.to, turn.descent) returns outcome
+      and (not is_tighter_than(turn, course.skis.carving_radius)
+        or glide(course.slope, skier, turn, to.x).speed > 2_000_000) {
+    outcome is :moved(next) and next.place() == to and next.speed >= 2_000_000
+  }
+}
