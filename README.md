@@ -7,6 +7,7 @@
     tmp/main examples/hairpin.txt -o hairpin.svg        # the aimer misses gate 5
     tmp/main examples/club-hill.txt --carve 14 --skid 1 # the same course on other skis
     tmp/main examples/club-hill.txt --lesson sheet.svg  # also shows where each turn starts
+    tmp/main examples/flat-start.txt --skate            # both skate across the flats
 
 It exits with 0 if a line was found, 1 if none was, 2 for a mistake in the input, and 3 if the output couldn't be written. The search gives up after three wide sweeps and can overlook a very narrow way through, so 1 doesn't mean that there is no line. A usual course takes two or three seconds, and the longest allowed takes a few minutes.
 
@@ -28,6 +29,14 @@ Distances and heights are in metres. Left and right are as seen from the finish,
 For `skid`, start from about 0.4. Only the degrees that the skis couldn't carve are charged, but those of each step, which goes up to a metre down the hill, are added up. So a very wasteful skid, of about 8 or more, can stop a skier dead even on a steep slope, like a hockey stop, and his run ends there.
 
 A turn's radius is measured on the map, like every other distance. On a 20 degree slope, the radius on the snow is from 6% less to 13% more than that, and on a steeper one they differ by more.
+
+## Skating
+
+Four metres of level snow at the start stop a skier who only glides. With `--skate`, both skiers skate to keep up their push-off speed of 2 m/s, on level ground and on slopes that are too gentle for gliding. It never makes them faster than that.
+
+Nobody skates uphill. If the ground rises anywhere along a step, by however little, he glides the whole of that step and may stop. If he gets over the rise, his next step without one brings him back to 2 m/s.
+
+A skid still costs speed. If carving the turn would leave him at just 2 m/s, the skid takes its share of that, and a very wasteful one can stop him.
 
 ## A lesson
 
@@ -51,11 +60,12 @@ The proofs cover every race that runs to its end. They don't rule out a crash.
 - Otherwise the gate that's named was really missed, and is the first that was. A straddle or a wrong side is what the track shows at that pole, and a skier is only said to have stopped or left the slope if his track ends that way. Putting the miss into words is only tested.
 - Both timed runs begin at the course's start, and each of their points is one step from the one before, on that course's snow and skis. No step jumps over a gate. A run ends above the finish only where some turn that the skis can make would halt the skier. Both have the same referee. How far and how fast a step goes, and whether he can climb the ground on the way, are only tested.
 - In both timed runs, a step that turns more tightly than the carving limit ends slower than it would have if it were carved, and a step within the limit loses nothing to skidding. No skis leave a turn faster than a pair that can carve it. Tightness is judged by the change of heading. That the skier's place follows his heading, and how much a skid loses, are only tested.
+- Skating only helps a skier on a step where the ground never rises, and which would have stopped him or ended below 2 m/s. It never takes him above 2 m/s. Where the ground never rises, a skater who stays on the slope ends each carved step at 2 m/s or more, and each skidded one too if carving would have left him above that. Telling whether the ground rises, and how long a skated step takes, are only tested.
 - Each split is the clock's reading at its gate in whole hundredths. No section time is negative, and they add up exactly to each split and to the finishing time. Printing them is only tested.
 - If the aimer finishes, so does the planner, in no more time. That's because the aimer's line is one of those that the planner chooses from.
 - Before any one step, the heading that the aimer wants depends on no gate but the next. Which heading that is, and that his steps lead to the right gate, are only tested.
 - If no line is found, every wide sweep of the search has been tried, and neither they nor the aimer got further than the run that's shown.
-- The picture and the table are made from one race, which was held on the course that was read. Reading it, with any `--carve` and `--skid`, is only tested, and so is all that they show.
+- The picture and the table are made from one race, which was held on the course that was read. Reading it, with any `--carve`, `--skid` and `--skate`, is only tested, and so is all that they show.
 - A lesson's table and sheet are made from that same race, and each skier's turns are measured on his own run. Where a turn starts, its figures, and printing and drawing them are only tested.
 - A finisher's skids by turn add up exactly to the degrees that his result gives. Working out those degrees, and which turn gets which, are only tested.
 - A skier has a turn at each gate that he passed, or shares one if the gate before has the same side. He has none at or after the gate that he missed.
@@ -63,15 +73,16 @@ The proofs cover every race that runs to its end. They don't rule out a crash.
 ## What's only tested
 
 - The motion, against the exact solution for a straight run, a circle, the speed of a free fall, and a plain model of each step on bumpy ground, including bumps that are smaller than a step.
+- Whether the ground rises along a step, against walking it in small parts with exact heights. Skating, against the plain model of a step on 3000 random terraces.
 - Straddles, against walking the whole track and measuring to the pole.
 - The aimer's line, by measuring square from it to the pole. That he doesn't straddle once he has come round to it is tested at angles up to the limit on heading, and on random courses with gates as little as a millimetre apart.
 - The search, against trying every sequence of turns on tiny courses, and against lines that are known to exist. It isn't sure to find the very quickest line, or a narrow way through.
 - Reading a course, and printing the table.
-- The picture. The scripts in test/ play the saved SVG on ten courses, which between them end in a win and in every kind of miss, and judge it against the course and the printed table. They use a small viewer of their own, test/viewer.py, and not a browser.
+- The picture. The scripts in test/ play the saved SVG on eleven courses, which between them end in a win and in every kind of miss, and judge it against the course and the printed table. They use a small viewer of their own, test/viewer.py, and not a browser.
   - test/skiers.py follows each skier's place, time, lean, skis, spray and track, and checks that he keeps clear of the poles and that the map and both cameras agree.
   - test/scoreboard.py reads each camera's times and the gap chart, just before and after each gate.
   - test/markers.py checks the poles, flags, start and finish, and where and when a miss is marked.
-- A lesson's figures, against a slow model on 1500 random runs, and the choice of gates for the sheet.
+- A lesson's figures, against a slow model on 1500 random runs with skating and 1500 without, and the choice of gates for the sheet.
 - That asking for a lesson changes no time and nothing in the animation, and that the sheet never replaces the course or the animation.
-- The sheet. On twelve courses, test/sheet.py reads back its figures, tracks, skids, starts and misses, and judges them against the tables and the animation. It also checks that every mark is inside its panel and that no words overlap, by estimating their widths in Helvetica.
-- That odd courses don't crash it. Indexes and arithmetic are checked at run time, and so is the order of a course's gates. slow/largest.sh runs the largest course through the program that `PROGRAM` names.
+- The sheet. On fourteen courses, test/sheet.py reads back its figures, tracks, skids, starts and misses, and judges them against the tables and the animation. It also checks that every mark is inside its panel, that the line about the skis fits both pictures, and that no words overlap, by estimating their widths in Helvetica.
+- That odd courses don't crash it. Indexes and arithmetic are checked at run time, and so is the order of a course's gates. slow/largest.sh runs the largest course, and a level one as large with `--skate`, through the program that `PROGRAM` names.

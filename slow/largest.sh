@@ -19,3 +19,9 @@ grep -q '^The planner wins' out
 tail -n 1 race.svg | grep -q '</svg>'
 test "$(grep -c '^Gate 769 ' out)" = 2
 test "$(grep -c '<g id="gate-' sheet.svg)" = 6
+
+# The same gates on level snow, where nearly every step is skated.
+awk '/^heights/ { for (i = 2; i <= NF; i++) $i = 1850.7 } { print }' course > flat
+"$PROGRAM" flat --skate --lesson sheet.svg > out
+grep -q '^The planner wins' out
+test "$(grep -c '^Gate 769 ' out)" = 2
