@@ -54,21 +54,43 @@ The sheet has a panel for each of up to six gates: any that a skier missed, and 
 
 ## What's proved
 
-The proofs cover every race that runs to its end. They don't rule out a crash.
+These rules hold whenever the program gives an answer. They don't rule out the program crashing.
 
-- A run gets a finishing time only if it passed every gate in order, on the correct side, and no step of it came within 20 cm of a pole. A skier who does that and gets to the finish line always gets one. That he's 20 cm clear when level with the pole is proved outright, but measuring the distance from the rest of a step is only tested.
-- Otherwise the gate that's named was really missed, and is the first that was. A straddle or a wrong side is what the track shows at that pole, and a skier is only said to have stopped or left the slope if his track ends that way. Putting the miss into words is only tested.
-- Both timed runs begin at the course's start, and each of their points is one step from the one before, on that course's snow and skis. No step jumps over a gate. A run ends above the finish only where some turn that the skis can make would halt the skier. Both have the same referee. How far and how fast a step goes, and whether he can climb the ground on the way, are only tested.
-- In both timed runs, a step that turns more tightly than the carving limit ends slower than it would have if it were carved, and a step within the limit loses nothing to skidding. No skis leave a turn faster than a pair that can carve it. Tightness is judged by the change of heading. That the skier's place follows his heading, and how much a skid loses, are only tested.
-- Skating only helps a skier on a step where the ground never rises, and which would have stopped him or ended below 2 m/s. It never takes him above 2 m/s. Where the ground never rises, a skater who stays on the slope ends each carved step at 2 m/s or more, and each skidded one too if carving would have left him above that. Telling whether the ground rises, and how long a skated step takes, are only tested.
-- Each split is the clock's reading at its gate in whole hundredths. No section time is negative, and they add up exactly to each split and to the finishing time. Printing them is only tested.
-- If the aimer finishes, so does the planner, in no more time. That's because the aimer's line is one of those that the planner chooses from.
-- Before any one step, the heading that the aimer wants depends on no gate but the next. Which heading that is, and that his steps lead to the right gate, are only tested.
-- If no line is found, every wide sweep of the search has been tried, and neither they nor the aimer got further than the run that's shown.
-- The picture and the table are made from one race, which was held on the course that was read. Reading it, with any `--carve`, `--skid` and `--skate`, is only tested, and so is all that they show.
-- A lesson's table and sheet are made from that same race, and each skier's turns are measured on his own run. Where a turn starts, its figures, and printing and drawing them are only tested.
-- A finisher's skids by turn add up exactly to the degrees that his result gives. Working out those degrees, and which turn gets which, are only tested.
+**Gates**
+- A run gets a finishing time only if it passed every gate in order, on the correct side, and kept 20 cm from every pole. A skier who does that and reaches the finish always gets one.
+- Otherwise, the gate that's named is the first that he really missed. The reason that's given is what his track shows.
+
+**Times**
+- Each split is the clock's reading at its gate, in whole hundredths. No section time is negative, and the sections add up exactly to each split and to the finishing time.
+- If the aimer finishes, so does the planner, in no more time. That's because the planner can always take the aimer's line.
+- If no line is found, the run that's shown got at least as far as the aimer and each of the search's three wide sweeps. That doesn't prove that there is no line.
+
+**Skiing**
+
+A run is made of steps, which each go up to a metre down the hill.
+
+- Both skiers have the same start, snow, skis and referee, and no step jumps over a gate.
+- A run only ends early where some turn that the skis can make would stop the skier or take him off the slope. That it's the turn he chose isn't proved.
+- A step that turns more tightly than the carving limit ends slower than it would on skis that could carve it. Any other step loses nothing to skidding.
+- The heading that the aimer wants for a step depends on no gate but the next.
+
+**Skating**
+- Skating only helps on a step where the ground never rises, and which would have stopped the skier or ended below 2 m/s. It never takes him above 2 m/s.
+- Where the ground never rises, a skater who stays on the slope ends each carved step at 2 m/s or more. So does one who skids, but only if carving would have left him above 2 m/s.
+
+**Pictures and lessons**
+- Both tables and both pictures are made from one race, on the course that was read. Each skier's turns are measured on his own run.
 - A skier has a turn at each gate that he passed, or shares one if the gate before has the same side. He has none at or after the gate that he missed.
+- A finisher's skids by turn add up exactly to his total.
+
+**Where the proofs stop**
+
+The rules above rely on these jobs, which are only tested:
+- Reading the course and the options, and all printing and drawing.
+- Working out a step: where it ends, how long it takes, its speed, how much it skids and what that costs. That includes whether the ground rises, and whether he can climb it.
+- Measuring how near a step comes to a pole. Only the 20 cm when he's level with the pole is proved outright.
+- Steering: which gate is the aimer's next, how he aims at it, and whether the search finds a quick line, or any line.
+- Working out where a turn starts, its figures, and which skids belong to it.
 
 ## What's only tested
 
