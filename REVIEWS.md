@@ -69,3 +69,42 @@ Each of these follows the rules as written, but could mislead a coach.
 - The largest course, by slow/largest.sh, and a 160 m hill with a height every 10 cm, which took 14 s.
 - Odd names and numbers, CRLF, UTF-16, a course given twice, links, pipes, missing folders and a full standard output. A file that's cut off within a row's last number or between rows is read as another hill, which the format gives no way to tell.
 - Both pictures, by eye in Chromium.
+
+## 2027-01-09, at 6f173cf
+
+A second review of the same code, which looked where the first didn't. One more bug was found. It gives the same wrong answer as the one above, which is still open, but on other courses.
+
+### Bug: "No line was found" on an even slope, with a wasteful skid
+
+    slope 30 26
+    carve 25
+    skid 6
+    gate 19 10 right
+    gate 13 18 left
+    heights 9 9
+    heights 0 0
+
+- **The right answer** is a finish in 16.43 s or less, and exit 0. The program's own `track.ski` and `referee.judge` give that time for the line below, which has a heading for each step, in units of 10,000. It still finishes with both poles moved half a metre toward it, and its tightest turn has a radius of 5.3 m, where a skid can make 3 m. NOTES.md only allows the search to overlook a way that "needs the tightest skids and has only centimetres to spare".
+
+      19 38 57 76 76 57 38 19 0 -19 -38 -57 -66 -73 -77 -80 -80 -76 -72 -68 -64 -60 -56 -52 -48 -44
+
+- **What it did:** it printed `The planner missed gate 2: wrong side of the pole.` and `No line through this course was found.`, and exited with 1. With `--skid 5.9` the planner finishes in 12.15 s. It also finds no line with `--skid 7` or `--skid 8`, where there are lines of 16.68 s and 20.60 s.
+
+It takes a skid far above the suggested 0.4. Of 200 even slopes with `skid 6` and two to four gates, 16 had no line, and 14 of those have one that the program's referee passes, though half of them all but stop on the way. So do 9 uneven slopes with `skid 8`. None of 800 even slopes with a skid of 2 to 5 showed it.
+
+### For the owner to decide
+
+Each of these follows the rules as written, but could mislead a coach.
+
+- **Worse skis can give the planner a much quicker time.** README.md says that the search may not find the very quickest line, and with a wasteful skid it can be over 10% off. On examples/flat-start.txt with `--skate --carve 14`, he takes 25.81 s with `--skid 15` and 22.92 s with `--skid 20`.
+- **The sheet can show a skid where its figures say there's none.** On the club hill with `--carve 12`, gate 7 has a full-width skid band on the planner's track, beside `skid` 0 and `lost` 0.0, and under "skidded through 0 degrees". A skid of a fraction of a degree is drawn like a hard one.
+- **The aimer can straddle a close gate with turning to spare.** With `slope 20 12`, `carve 8`, `skid 0.4`, `gate 8.5 3 left` and rows `3 3` and `0 0`, he straddles. He spreads each turn over its whole step, so he uses less than his tightest turn in the last two. A 3 m arc and then a straight line would pass 0.3 m from the pole.
+
+### Also tried, with no bug found
+
+- The planner against a separate search on an even grid, written in C, on about 2,000 random courses: giant slalom on skis of 17 to 50 m, gentle hills, moguls, side slopes, run-outs, gates 2 to 9 m apart, and skating on bumpy flats. With a skid of up to 1.5, the planner was never over 2% slower, and overlooked a line on three. Two of those have only centimetres to spare, and I found no wide line on the third.
+- The three examples and README.md's course, each on 96 pairs of `--carve` and `--skid`.
+- Options that are repeated, joined or empty, or whose value looks like an option, and output names such as `-`, /dev/stdout, `course/` and `missing/../course`. The course was never replaced, even when read from /dev/stdin.
+- Names with control characters, non-characters, markup and emoji. Both pictures stayed well formed.
+- A 10 km course that's impossible only at its last gate, which was given up in 137 s and 255 MB.
+- In Chromium, the animation paused in mid-race, including 700 s into a 10 km course, and the sheet printed to PDF, which is one A4 page.
