@@ -1,7 +1,7 @@
 # Notes
 
 ## Open questions about the spec
-- **Should a skater pay for a skid?** The ticket ends every slow step with no rise at 2 m/s. On a flat that would make a skid free, since the carved turn ends at 2 m/s too, and SPEC.md and rule 3 say that it always costs speed. So the rule is kept where they clash: if even the carved turn would end at just 2 m/s, the skid takes its usual share of that 2 m/s. The step's time still goes by the mean of its two speeds, and his next carved step with no rise brings him back up. A skid that wastes all of his speed stops him there. If the carved turn would end above 2 m/s there's no clash, and any skid leaves him at least 2 m/s.
+None.
 
 ## Rules that must always hold
 1. A run only gets a finishing time if it passed every gate, in order, on the correct side.
@@ -26,13 +26,14 @@
 - He turns toward that heading as hard as he can, and goes straight down after the last gate. If he can't come round in time, he misses.
 - There's one exception to turning as hard as he can. On skis that carve tighter than 3 m, toward a gate that's less than 20 cm below the one before, he doesn't steepen a heading that's already over 50 degrees. That keeps him off a pole that he's level with but not yet past (rule 9). He can't look back at it (rule 10), so he also holds back in some such places where the turn would have been safe.
 - The tightest skid has a radius of 3 m, or the carving limit if that's smaller. A turn's radius is measured on the map.
-- A skid wastes a percentage of the speed for each degree turned beyond what the skis could have carved. A waste of 0 is refused, since a tight turn must always cost speed. The degrees of one step are added up, so a very wasteful skid can stop a skier dead, and he doesn't set off again. With `--skate`, that only happens where the ground rises, or as the open question says.
+- A skid wastes a percentage of the speed for each degree turned beyond what the skis could have carved. A waste of 0 is refused, since a tight turn must always cost speed. The degrees of one step are added up, so a very wasteful skid can stop a skier dead, and he doesn't set off again. With `--skate`, that only happens where the ground rises, or where even carving would leave him at 2 m/s.
 - The search makes three wide sweeps and then gives up, so it can overlook a way that needs the tightest skids and has only centimetres to spare.
 - A skier who misses a gate skis on in the picture, but gets no more times. One who runs out of speed or leaves the slope misses the next gate, or the finish.
 - If no line is found, the table and the picture still show the attempt that got furthest. That's the one that passed most gates, and of those, the one that got furthest down toward the next.
 - Both skiers push off at 2 m/s, straight down the map. They never pole or leave the snow, only skate with `--skate`, and never head more than about 78 degrees from straight down the map.
 - With `--skate`, a skier may skate on any step along which the ground never rises. Level ground counts, at any height, and any rise at all rules it out, however low or short.
-- If such a step would end below 2 m/s, or he'd run out of speed on it, it ends at 2 m/s (but see the open question about skids). It then takes its length over the snow, divided by the mean of the speeds at its two ends. He glides the whole of any other step.
+- If such a step would end below 2 m/s, or he'd run out of speed on it, it ends at 2 m/s. It then takes its length over the snow, divided by the mean of the speeds at its two ends. He glides the whole of any other step.
+- A skater pays for a skid (rule 3). If even the carved turn would end at just 2 m/s, the skid takes its usual share of that, and one that wastes all of it stops him. If the carved turn would end above 2 m/s, any skid leaves him at least 2 m/s.
 - With `--skate`, the line about the gates and the skis ends with `Both skiers may skate.` in the table and both pictures, and fits in them. A skier who skates is drawn like any other.
 - Snow friction is 0.06 of the load, which a turn adds to, so even a carved turn is slightly slower than going straight. Air drag is that of a 50 kg skier.
 - Heights between the grid's points are blended in straight lines.
