@@ -70,6 +70,49 @@ test "where a line is known to exist, the planner finds one that's as quick" {
   expect time_of(hold(course, 16).planner) <= time_of(judged(course, known))
 }
 
+// A few columns of the grid keep their height, and the rest drop early. Then all run out level,
+// with a rise of `rise` metres in the last 8 m. Gliders get just enough fall to keep going.
+fn high_road(seed: Int, may_skate: Bool, rise: F64) -> (Course, Track) {
+  var rng = random.new(u64(seed))
+  (columns, first, top) = (7, rng.below(6), 4.0 + 2.0 * rng.float())
+  (early, late) = (1 + rng.below(2), 3 + rng.below(2))
+  heights = List.filled_by(columns * 7, i => {
+    (column, row) = (i % columns, i / columns)
+    is_high = row < early or row <= late and first <= column <= first + 1
+    fall = if may_skate { 0.0 } else { 0.55 * F64(6 - row) }
+    fall + if is_high { top } else if row == 6 { rise } else { 0.0 }
+  })
+
+  // The start is near the road, and the pole is well to one side of it.
+  spacing = 4 * metre + rng.below(8 * metre)
+  road = first * spacing + spacing / 2
+  pole = if first < 3 {
+    Gate { x: road + 2 * spacing, y: 12 * metre, side: :left }
+  } else {
+    Gate { x: road - 2 * spacing, y: 12 * metre, side: :right }
+  }
+
+  course = Course {
+    name: "High road",
+    slope: Slope { width: 6 * spacing, length: 48 * metre, columns, rows: 7, heights },
+    start: road + rng.below(2 * metre) - metre,
+    gates: [pole],
+    skis: Skis { carving_radius: 6 * metre + rng.below(15 * metre), waste: 100 + rng.below(900) },
+    may_skate,
+  }
+
+  (course, track.ski(course, (_, _, _) => 0))
+}
+
+// The rise is 10 cm lower than the highest that the known line gets up.
+test "where a line is known that saves its height for a climb, the planner finds one as quick" {
+  (seed, may_skate) = (each(0..6), each(false, true))
+  var rise = 0.0
+  while high_road(seed, may_skate, rise + 0.1).1.halt is none { rise += 0.02 }
+  (course, known) = high_road(seed, may_skate, rise)
+  expect time_of(hold(course).planner) <= time_of(judged(course, known))
+}
+
 test "of two runs that miss, the later miss is kept, and of two that stop, the lower" {
   course = even_course(30, 8.0, [gate(22, 10, :right), gate(2, 11, :left)])
   early = judged(course, track.ski(course, (_, _, _) => 0))
