@@ -936,6 +936,7 @@ test "a lesson can be given on the flat" with scenarios {
 }
 
 test "the planner keeps to the high road, and has the speed for the last rise" with scenarios {
+  set_time_limit(120s)
   course = """
     name High road
     slope 30 60
@@ -1023,10 +1024,12 @@ test "a gate leads both skiers to the side that has the speed for the run-out" w
 }
 
 test "the planner finds that side without the gate" with scenarios {
+  set_time_limit(120s)
   expect_finish_by(guided_run_out.replace("gate 29 30 right\n", ""), 2315)
 }
 
 test "a skater who keeps his height gets up the rise at the finish" with scenarios {
+  set_time_limit(120s)
   course = """
     slope 30 60
     start 22

@@ -3,7 +3,7 @@ import ./aimer
 import ./course { Course }
 import ./physics { Skier }
 import ./referee { Miss, Verdict }
-import ./search { Focus, Resolution }
+import ./search { Focus, Manner, Resolution }
 import ./slope { Distance, metre }
 import ./track { Track }
 
@@ -28,6 +28,9 @@ pub type Effort = Int where 2 <= it <= 40
 // Each wide sweep is only made if those before it found no way down. A coarse one can overlook a
 // narrow way through, so they get finer before a course is given up. Spreads are in millimetres.
 const wide_sweeps = [(3 * metre, 1), (metre, 2), (5 * metre, 3)]
+
+// These dogged sweeps are the last resort, and are only made while nobody has finished.
+const last_sweeps = [(5 * metre, 2), (15 * metre, 3)]
 
 // These sweeps polish the best line, each more closely than the last.
 const close_spreads = [2000, 1200, 800, 400, 200, 100, 50]
@@ -54,7 +57,14 @@ pub fn hold(course: Course, effort: Effort = 32) -> Race {
   // If no line is found, neither the simple skier nor any wide sweep got further than the planner.
   claim if result.planner.verdict.outcome is :missed(_) {
     gets_as_far(course, result.planner, result.aimer) and every sweep in wide_sweeps {
-      gets_as_far(course, result.planner, wide_attempt(course, sweep, effort))
+      gets_as_far(course, result.planner, wide_attempt(course, sweep, effort, :brisk))
+    }
+  }
+
+  // Nor did any of the last sweeps.
+  claim if result.planner.verdict.outcome is :missed(_) {
+    every sweep in last_sweeps {
+      gets_as_far(course, result.planner, wide_attempt(course, sweep, effort, :dogged))
     }
   }
 
@@ -64,14 +74,24 @@ pub fn hold(course: Course, effort: Effort = 32) -> Race {
     // This spares the proof a long search.
     invariant if best.verdict.outcome is :missed(_) { gets_as_far(course, best, simple) }
 
-    found = wide_attempt(course, sweep, effort)
+    found = wide_attempt(course, sweep, effort, :brisk)
     best = better_of(course, best, found)
     if found.verdict.outcome is :finished(_) { break }
   }
 
+  // A line that only a dogged sweep can find would be lost to a brisk one that polished it.
+  manner: Manner = if best.verdict.outcome is :finished(_) { :brisk } else { :dogged }
+  for sweep in last_sweeps {
+    if best.verdict.outcome is :finished(_) { break }
+
+    // This attempt is only shown if it gets further, so the best so far is the challenger.
+    best = better_of(course, wide_attempt(course, sweep, effort, :dogged), best)
+  }
+
   for spread in close_spreads {
     if best.verdict.outcome is :missed(_) { break }
-    best = better_of(course, best, attempt(course, search.around_track(best.track, spread), effort))
+    focus = search.around_track(best.track, spread)
+    best = better_of(course, best, attempt(course, focus, effort, manner))
   }
 
   Race { planner: best, aimer: simple }
@@ -101,13 +121,13 @@ fn judged(course: Course, take track: Track) -> Run {
   Run { verdict: referee.judge(course, track), track }
 }
 
-fn attempt(course: Course, focus: Focus, resolution: Resolution) -> Run {
-  judged(course, search.sweep(course, focus, resolution))
+fn attempt(course: Course, focus: Focus, resolution: Resolution, manner: Manner) -> Run {
+  judged(course, search.sweep(course, focus, resolution, manner))
 }
 
-fn wide_attempt(course: Course, sweep: (Int, Int), effort: Effort) -> Run {
+fn wide_attempt(course: Course, sweep: (Int, Int), effort: Effort, manner: Manner) -> Run {
   (spread, fineness) = sweep
-  attempt(course, search.around_gates(course, spread), effort * fineness)
+  attempt(course, search.around_gates(course, spread), effort * fineness, manner)
 }
 
 // A finish beats a miss, and of two misses, the one that got further wins. A tie goes to the

@@ -106,6 +106,7 @@ fn high_road(seed: Int, may_skate: Bool, rise: F64) -> (Course, Track) {
 
 // The rise is 10 cm lower than the highest that the known line gets up.
 test "where a line is known that saves its height for a climb, the planner finds one as quick" {
+  set_time_limit(120s)
   (seed, may_skate) = (each(0..6), each(false, true))
   var rise = 0.0
   while high_road(seed, may_skate, rise + 0.1).1.halt is none { rise += 0.02 }

@@ -2,7 +2,7 @@
 //
 // A sweep takes a crowd of skiers down the course a step at a time. Each tries several turns, and
 // of those who end up with much the same position and heading, only the best few go on: one for
-// each way of trading time for speed. Nobody is dropped for being behind a skier who's somewhere
+// each merit that the sweep looks for. Nobody is dropped for being behind a skier who's somewhere
 // else, so one who gives up time to turn early is still there when it pays off.
 import ./aimer
 import ./course { Course, Gate, clearance }
@@ -15,8 +15,15 @@ import ./track { Stretch, Track }
 pub type Resolution = Int where 2 <= it <= 128
 
 // Speed is worth the time that it would save over a horizon, which is in metres.
+const near_horizon = 8.0
 const far_horizon = 45.0
-const horizons = [8.0, far_horizon]
+
+// A brisk sweep only looks for time. A dogged one takes longer, and looks for any way down.
+// `merits` is how many ways it has of judging a skier.
+pub table Manner | merits: Size {
+  brisk          | 2
+  dogged         | 4
+}
 
 // Where a sweep looks most closely after one step.
 pub data Mark { x: Int, heading: Int }
@@ -56,14 +63,14 @@ data Link { heading: i32, parent: u16 }
 
 // Returns the quickest line that the sweep finds. If nobody gets through a gate, it's the line
 // of whoever came closest, which goes on by aiming at each gate.
-pub fn sweep(course: Course, focus: Focus, resolution: Resolution) -> Track {
+pub fn sweep(course: Course, focus: Focus, resolution: Resolution, manner: Manner) -> Track {
   claim track.is_skied_on(course, result)
 
   var crowd: List<Racer> = [Racer { skier: physics.at_start(course), parent: 0 }]
   var history = List<List<Link>>()
   var obstacle: Gate? = none
   for number, stretch in track.stretches(course) {
-    var cells = Cells.new(focus.marks[number], focus.spread, resolution)
+    var cells = Cells.new(focus.marks[number], focus.spread, resolution, manner)
     advance(course, crowd, stretch, edit cells)
     next = cells.survivors()
     if next.is_empty() {
@@ -89,7 +96,6 @@ pub fn sweep(course: Course, focus: Focus, resolution: Resolution) -> Track {
 fn advance(course: Course, crowd: [Racer], stretch: Stretch, edit cells: Cells) {
   top = crowd[0].skier.y
   bottom = top + stretch.descent
-  remaining = in_metres(course.slope.length - bottom)
   nearby = course.gates.filter(gate => top - clearance < gate.y < bottom + clearance)
   turns = turns_to_try(course, stretch.descent)
   for parent, racer in crowd {
@@ -98,7 +104,7 @@ fn advance(course: Course, crowd: [Racer], stretch: Stretch, edit cells: Cells) 
       heading = physics.turn_toward(course.skis, from.heading, wanted, stretch.descent)
       :moved(skier) = physics.step(course, from, heading, stretch.descent) else continue
       if nearby.any(gate => referee.is_spoiled_by(gate, from, skier)) { continue }
-      cells.offer(Racer { skier, parent: u16(parent) }, remaining, course.may_skate)
+      cells.offer(course, Racer { skier, parent: u16(parent) })
     }
   }
 }
@@ -133,13 +139,13 @@ fn trace_back(history: [List<Link>], last: Size) -> List<Int> {
   headings.reversed()
 }
 
-// The best racers so far for one step. Each cell has a slot for each horizon.
-type Cells { mark: Mark, spread: Mark, resolution: Resolution, slots: List<Slot?> }
+// The best racers so far for one step. Each cell has a slot for each merit.
+type Cells { mark: Mark, spread: Mark, resolution: Resolution, manner: Manner, slots: List<Slot?> }
 data Slot { racer: Racer, cost: F64 }
 
-fn Cells.new(mark: Mark, spread: Mark, resolution: Resolution) -> Cells {
-  slots = List<Slot?>.filled(resolution * resolution * horizons.size, none)
-  Cells { mark, spread, resolution, slots }
+fn Cells.new(mark: Mark, spread: Mark, resolution: Resolution, manner: Manner) -> Cells {
+  slots = List<Slot?>.filled(resolution * resolution * manner.merits, none)
+  Cells { mark, spread, resolution, manner, slots }
 }
 
 // The marked heading and one close by on each side, with which a sweep makes fine changes.
@@ -148,16 +154,40 @@ fn Cells.headings_to_try(self) -> List<Int> {
   [@mark.heading, @mark.heading - nudge, @mark.heading + nudge]
 }
 
-fn Cells.offer(edit self, racer: Racer, remaining: F64, may_skate: Bool) {
+fn Cells.offer(edit self, course: Course, racer: Racer) {
   skier = racer.skier
   across = band(skier.x - @mark.x, @spread.x, @resolution)
   turned = band(skier.heading - @mark.heading, @spread.heading, @resolution)
-  for lane, horizon in horizons {
-    cost = F64(skier.time) / 1e6 + min(horizon, remaining) / pace(skier, horizon, may_skate)
-    edit slot = @slots[(across * @resolution + turned) * horizons.size + lane]
+  cell = across * @resolution + turned
+  afar = seconds_to(far_horizon, course, skier)
+  match @manner {
+    :brisk => @keep_best(cell, racer, [seconds_to(near_horizon, course, skier), afar])
+
+    // Whoever is quick for now may lack the height for a run-out. The leftmost and the rightmost
+    // are the first to get round a pole, or over to better ground.
+    :dogged => @keep_best(cell, racer, [afar, -energy(course, skier), F64(skier.x), -F64(skier.x)])
+  }
+}
+
+// There's a cost for each merit, and the lowest takes that slot of the cell.
+inline fn Cells.keep_best(edit self, cell: Size, racer: Racer, costs: [F64]) {
+  for merit, cost in costs {
+    edit slot = @slots[cell * costs.size + merit]
     if slot is some(held) and held.cost <= cost { continue }
     slot = Slot { racer, cost }
   }
+}
+
+// The clock's likely reading when a skier gets to a horizon, or to the finish if that's nearer.
+fn seconds_to(horizon: F64, course: Course, skier: Skier) -> F64 {
+  remaining = in_metres(course.slope.length - skier.y)
+  F64(skier.time) / 1e6 + min(horizon, remaining) / pace(skier, horizon, course.may_skate)
+}
+
+// The height in metres that a skier could climb to, if nothing slowed him.
+fn energy(course: Course, skier: Skier) -> F64 {
+  speed = skier.metres_a_second()
+  course.slope.height(skier.x, skier.y) + speed * speed / (2.0 * physics.gravity)
 }
 
 // The metres a second that a skier is reckoned to keep up as far as a horizon. A slow skater soon
@@ -178,6 +208,6 @@ fn band(offset: Int, spread: Int, count: Resolution) -> Int {
 
 fn Cells.survivors(self) -> List<Racer> {
   var racers = @slots.filter_map(slot => slot?.racer)
-  racers.dedup()  // One racer is often the best at every horizon.
+  racers.dedup()  // One racer is often the best in several ways.
   racers
 }

@@ -1,7 +1,9 @@
 import ./race
 import ./samples { even_course, gate }
 
-fn wide_sweep(course: Course) -> Track { sweep(course, around_gates(course, 3 * metre), 16) }
+fn wide_sweep(course: Course) -> Track {
+  sweep(course, around_gates(course, 3 * metre), 16, each(Manner.all))
+}
 
 // Tries every sequence of full turns, full carves and straight steps.
 fn quickest_by_trying_all(course: Course, skier: Skier) -> Int? {
@@ -23,7 +25,7 @@ fn quickest_by_trying_all(course: Course, skier: Skier) -> Int? {
 // A coarser sweep can drop the quickest line for one in the same cell that's briefly ahead.
 test "on a tiny course, the search is as quick as trying every sequence of turns" {
   course = even_course(8, 3.0, [gate(each(20, 21), 3, :right), gate(each(20, 21, 22), 7, :left)])
-  line = sweep(course, around_gates(course, metre), 64)
+  line = sweep(course, around_gates(course, metre), 64, :brisk)
   planned = race.hold(course).planner.verdict.outcome
   if quickest_by_trying_all(course, physics.at_start(course)) is some(quickest) {
     expect referee.judge(course, line).outcome is :finished(_) and line.end().time <= quickest
