@@ -1047,3 +1047,40 @@ test "a skater who keeps his height gets up the rise at the finish" with scenari
 
   expect_finish_by(course, 2010, "--skate")
 }
+
+const wasteful_skis = """
+  name Wasteful skis
+  slope 30 26
+  carve 25
+  skid 6
+  gate 19 10 right
+  gate 13 18 left
+  heights 9 9
+  heights 0 0
+  """
+
+test "the planner gets down on skis whose hardest skid all but stops him" with scenarios {
+  results = """
+    Wasteful skis
+    2 gates. The skis carve down to 25 m, and a degree of skid wastes 5.9% of the speed.
+
+                               Planner                    Aimer
+                 section    time  km/h    section    time  km/h      gap
+    Gate 1          4.46    4.46     7     missed       -     -
+    Gate 2          5.81   10.27    15          -       -     -
+    Finish          1.88   12.15    27          -       -     -
+
+    The planner finished in 12.15 s, and skidded through 79 degrees.
+    The aimer missed gate 1: ran out of speed.
+    Only the planner finishes.
+
+    """
+
+  expect_results(wasteful_skis, results, "--skid 5.9")
+}
+
+// Each time is that of a line in REVIEWS.md.
+test "he also gets down on skis whose hardest skid would stop him" with scenarios {
+  (options, hundredths) = each(("", 1643), ("--skid 7", 1668), ("--skid 8", 2060))
+  expect_finish_by(wasteful_skis, hundredths, options)
+}
