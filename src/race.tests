@@ -70,6 +70,29 @@ test "where a line is known to exist, the planner finds one that's as quick" {
   expect time_of(hold(course, 16).planner) <= time_of(judged(course, known))
 }
 
+// He swings right and then left, and each step's skid takes a quarter of his speed or more. A pole
+// is set half a metre inside each of those turns.
+test "where a line is known to exist on wasteful skis, the planner finds one that's as quick" {
+  var rng = random.new(u64(each(0..12)))
+  waste = 6000 + rng.below(each(6000, 94_000))
+  skis = Skis { carving_radius: 25 * metre + rng.below(75 * metre), waste }
+  open = Course { ..even_course(26, 9.0 + 4.0 * rng.float()), skis }
+  turn = physics.carving_limit(skis, metre) + (400 + rng.below(400)) * 1_000_000 / waste
+  known = track.ski(open, (number, _, skier) => {
+    if number < 4 { skier.heading + turn } else { max(skier.heading - turn, -500_000) }
+  })
+
+  course = Course {
+    ..open,
+    gates: [
+      Gate { x: known.points[8].x - 500, y: 8 * metre, side: :right },
+      Gate { x: known.points[18].x + 500, y: 18 * metre, side: :left },
+    ],
+  }
+
+  expect time_of(hold(course).planner) <= time_of(judged(course, known))
+}
+
 // A few columns of the grid keep their height, and the rest drop early. Then all run out level,
 // with a rise of `rise` metres in the last 8 m. Gliders get just enough fall to keep going.
 fn high_road(seed: Int, may_skate: Bool, rise: F64) -> (Course, Track) {
