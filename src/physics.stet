@@ -47,6 +47,13 @@ pub fn turning_limit(skis: Skis, descent: Descent) -> Int {
   descent * sideways / min(skis.carving_radius, skidding_radius)
 }
 
+// About how much a heading has to change in one step, beyond what's carved, to waste all of the
+// speed.
+pub fn stopping_skid(skis: Skis, from: Heading) -> Int {
+  angle = (100_000.0 / F64(skis.waste)).to_radians()
+  (angle * cosine(from) * F64(sideways)).to_int() else panic("a skid always wastes something")
+}
+
 // Returns the heading nearest to `wanted` that one step can turn to.
 pub fn turn_toward(skis: Skis, from: Heading, wanted: Int, descent: Descent) -> Heading {
   limit = turning_limit(skis, descent)

@@ -100,7 +100,12 @@ fn advance(course: Course, crowd: [Racer], stretch: Stretch, edit cells: Cells) 
   turns = turns_to_try(course, stretch.descent)
   for parent, racer in crowd {
     from = racer.skier
-    for wanted in turns.map(turn => from.heading + turn) + cells.headings_to_try() {
+    var wishes = turns.map(turn => from.heading + turn) + cells.headings_to_try()
+    if cells.manner == :dogged {
+      wishes += gentler_skids(course, from.heading, stretch.descent)
+    }
+
+    for wanted in wishes {
       heading = physics.turn_toward(course.skis, from.heading, wanted, stretch.descent)
       :moved(skier) = physics.step(course, from, heading, stretch.descent) else continue
       if nearby.any(gate => referee.is_spoiled_by(gate, from, skier)) { continue }
@@ -120,6 +125,21 @@ fn turns_to_try(course: Course, descent: Descent) -> List<Int> {
   }
 
   turns
+}
+
+// On wasteful skis, the usual skids stop a skier or leave him crawling. These headings come by
+// skids that are in proportion to the hardest that he can get through.
+fn gentler_skids(course: Course, from: Heading, descent: Descent) -> List<Int> {
+  carved = physics.carving_limit(course.skis, descent)
+  skidded = physics.turning_limit(course.skis, descent) - carved
+  hardest = min(physics.stopping_skid(course.skis, from) * 9 / 10, skidded)
+  var headings = List<Int>()
+  for size in [hardest / 4, hardest / 2, hardest] {
+    if size == skidded / 4 or size == skidded { continue }  // It's a usual one.
+    headings.extend([from + carved + size, from - carved - size])
+  }
+
+  headings
 }
 
 // The first to finish, or else whoever is best placed for the gate that stopped them all.
