@@ -1084,3 +1084,120 @@ test "he also gets down on skis whose hardest skid would stop him" with scenario
   (options, hundredths) = each(("", 1643), ("--skid 7", 1668), ("--skid 8", 2060))
   expect_finish_by(wasteful_skis, hundredths, options)
 }
+
+test "in the hairpin, the planner's shared turns start well above their outer poles"
+    with scenarios {
+  course = """
+    # Gates 4 and 5 come close together, and catch out a skier who doesn't look past gate 4.
+    name The hairpin
+
+    slope 36 90
+    carve 8
+    skid 0.5
+
+    gate 20 12 right
+    gate 15 25 left
+    gate 17 37 right
+    gate 25 50 right
+    gate 24 53 left
+    gate 15 66 left
+    gate 19 79 right
+
+    heights 25.0 24.5 24.4 24.8 25.5
+    heights 21.5 21.4 20.6 21.0 21.8
+    heights 17.6 16.6 16.9 17.9 17.7
+    heights 13.9 13.2 12.4 12.6 13.6
+    heights  8.4  8.9  8.0  7.2  7.9
+    heights  4.3  3.7  3.9  4.4  4.2
+    heights  0.6  0.1  0.0  0.2  0.7
+    """
+
+  results = """
+    The hairpin
+    7 gates. The skis carve down to 8 m, and a degree of skid wastes 0.5% of the speed.
+
+                               Planner                    Aimer
+                 section    time  km/h    section    time  km/h      gap
+    Gate 1          2.87    2.87    24       2.89    2.89    24    +0.02
+    Gate 2          1.86    4.73    32       2.02    4.91    31    +0.18
+    Gate 3          1.39    6.12    38       1.51    6.42    35    +0.30
+    Gate 4          1.33    7.45    44       1.56    7.98    41    +0.53
+    Gate 5          0.28    7.73    45     missed       -     -
+    Gate 6          1.28    9.01    47          -       -     -
+    Gate 7          1.08   10.09    49          -       -     -
+    Finish          0.82   10.91    51          -       -     -
+
+    The planner finished in 10.91 s, and skidded through 0 degrees.
+    The aimer missed gate 5: wrong side of the pole.
+    Only the planner finishes.
+
+                                        Planner                             Aimer
+                above    out  early  skid  lost   above    out  early  skid  lost
+    Gate 1        4.0   -0.4    47%     0   0.0     0.0    0.3     0%    26   2.8
+    Gate 2        4.0   -1.1    43%     0   0.0     0.0    0.3     0%    32   5.0
+    Gate 3       same      -      -     -     -    same      -      -     -     -
+    Gate 4        7.0   -1.2    71%     0   0.0     0.0    0.4     0%    37   7.2
+    Gate 5       same      -      -     -     -  missed      -      -     -     -
+    Gate 6        5.0   -2.3    47%     0   0.0       -      -      -     -     -
+    Gate 7        2.0   -0.6    43%     0   0.0       -      -      -     -     -
+
+    Gates on the sheet: 1, 2, 3, 4, 5, 6
+
+    """
+
+  expect_lesson(course, results)
+}
+
+test "each skier's shared turn is at the outermost of the poles that he passed" with scenarios {
+  course = """
+    name Rows of gates
+    slope 30 78
+    start 15
+    carve 10
+    skid 0.4
+    gate 13.5 10 left
+    gate 10.5 20 left
+    gate 11.5 28 left
+    gate 16 40 right
+    gate 12 52 left
+    gate 14.5 62 right
+    gate 18.5 64.5 right
+    heights 19 19
+    heights 0 0
+    """
+
+  results = """
+    Rows of gates
+    7 gates. The skis carve down to 10 m, and a degree of skid wastes 0.4% of the speed.
+
+                               Planner                    Aimer
+                 section    time  km/h    section    time  km/h      gap
+    Gate 1          2.55    2.55    22       2.57    2.57    22    +0.02
+    Gate 2          1.49    4.04    29       1.50    4.07    29    +0.03
+    Gate 3          0.95    4.99    34       1.00    5.07    32    +0.08
+    Gate 4          1.35    6.34    38       1.42    6.49    37    +0.15
+    Gate 5          1.20    7.54    41       1.42    7.91    36    +0.37
+    Gate 6          1.02    8.56    43       1.17    9.08    36    +0.52
+    Gate 7          0.26    8.82    43     missed       -     -
+    Finish          1.13    9.95    47          -       -     -
+
+    The planner finished in 9.95 s, and skidded through 0 degrees.
+    The aimer missed gate 7: straddled the pole.
+    Only the planner finishes.
+
+                                        Planner                             Aimer
+                above    out  early  skid  lost   above    out  early  skid  lost
+    Gate 1       same      -      -     -     -    same      -      -     -     -
+    Gate 2        3.0   -0.5    22%     0   0.0     0.0    0.3     0%    27   2.9
+    Gate 3       same      -      -     -     -    same      -      -     -     -
+    Gate 4        6.0   -1.4    55%     0   0.0     0.0    0.3     0%    31   4.4
+    Gate 5        5.0   -1.3    40%     0   0.0     0.0    0.3     0%    32   4.4
+    Gate 6       same      -      -     -     -       -      -      -    29   3.9
+    Gate 7        3.5   -2.3    42%     0   0.0  missed      -      -     -     -
+
+    Gates on the sheet: 1, 2, 4, 5, 6, 7
+
+    """
+
+  expect_lesson(course, results)
+}
