@@ -69,16 +69,36 @@ pub fn measure(course: Course, run: Run) -> List<Entry> {
   entries
 }
 
-// A turn is given at the first of a row of gates with the same side, and the others share it.
+// A row's turn is given at its outermost pole, and the other gates that he passed name that one.
 spec fn is_fitting(course: Course, passed: Int, gate: Int, entry: Entry) -> Bool {
-  is_in_row =
-    0 < gate < course.gates.size and course.gates[gate].side == course.gates[gate - 1].side
   match entry {
-    :turn(_) => gate < passed and not is_in_row
-    :same(_) => gate < passed and is_in_row
+    :turn(_) => is_outermost(course, passed, gate)
+    :same(given) => gate < passed
+      and given != gate
+      and are_in_a_row(course, given, gate)
+      and is_outermost(course, passed, given)
     :missed => gate == passed
     :after_miss => gate > passed
   }
+}
+
+// He passed this gate, and no other of its row that's further toward the open side, or as far and
+// above it.
+spec fn is_outermost(course: Course, passed: Int, gate: Int) -> Bool {
+  0 <= gate < min(passed, course.gates.size) and every other in 0..min(passed, course.gates.size) {
+    if are_in_a_row(course, gate, other) {
+      beyond = course.gates[gate].room(course.gates[other].x)
+      beyond < 0 or beyond == 0 and gate <= other
+    }
+  }
+}
+
+spec fn are_in_a_row(course: Course, one: Int, other: Int) -> Bool {
+  0 <= one < course.gates.size
+    and 0 <= other < course.gates.size
+    and every i in min(one, other)..=max(one, other) {
+      course.gates[i].side == course.gates[one].side
+    }
 }
 
 spec fn skid_sum(entries: [Entry]) -> Int {

@@ -72,10 +72,19 @@ fn Model.is_passed(self, number: Int) -> Bool {
   number < miss.gate
 }
 
-fn Model.has_turn(self, number: Int) -> Bool {
-  @is_passed(number)
-    and (number == 0 or @course.gates[number - 1].side != @course.gates[number].side)
+// The gates that he passed, of the row that this one is in.
+fn Model.row(self, number: Int) -> List<Int> {
+  List.filled_by(@course.gates.size, i => i).filter(i => {
+    gates = @course.gates[min(i, number)..max(i, number) + 1]
+    @is_passed(i) and gates.all(other => other.side == @course.gates[number].side)
+  })
 }
+
+fn Model.outermost(self, number: Int) -> Int {
+  @row(number).sorted_by(i => (-@sign(number) * F64(@course.gates[i].x), i))[0]
+}
+
+fn Model.has_turn(self, number: Int) -> Bool { @is_passed(number) and @outermost(number) == number }
 
 fn Model.sign(self, number: Int) -> F64 {
   if @course.gates[number].side == :left { -1.0 } else { 1.0 }
@@ -90,7 +99,8 @@ fn Model.between(self, top: Int, bottom: Int) -> List<Skier> {
 }
 
 fn Model.approach(self, number: Int) -> List<Skier> {
-  @between(if number == 0 { 0 } else { @course.gates[number - 1].y }, @course.gates[number].y)
+  first = @row(number)[0]
+  @between(if first == 0 { 0 } else { @course.gates[first - 1].y }, @course.gates[number].y)
 }
 
 fn Model.widest(self, number: Int) -> F64 {
@@ -149,12 +159,9 @@ fn Model.entry(self, number: Int) -> Entry {
     return if @is_passed(number - 1) { :missed } else { :after_miss }
   }
 
+  if not @has_turn(number) { return :same(@outermost(number)) }
   leaders = List.filled_by(@course.gates.size, i => i).filter(i => @has_turn(i))
-  if not @has_turn(number) {
-    return :same(leaders.last_where(i => i < number) else panic("gate 1 leads"))
-  }
-
-  top = if number == 0 { 0 } else { @start(number).y }
+  top = if number == leaders[0] { 0 } else { @start(number).y }
   bottom = leaders.first_where(i => i > number).map(i => @start(i).y) else @reach(number)
   :turn(GateTurn {
     onset: @onset(number),
