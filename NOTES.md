@@ -44,16 +44,16 @@ None.
 - The animation loops at real speed, and a viewer that can't animate shows the end of the race. With 20 gates or more, the gap chart has a row for every few gates.
 
 ## Rules of a lesson
-- Each gate that a skier passes is one turn. Gates in a row with the same side share one, which is given at the first of them.
+- Each gate that a skier passes is one turn. Gates in a row with the same side share one, which is given at the row's outermost pole. Of the row's gates that he passed, that's the one furthest across the map toward their open side, or the first on a tie. The others that he passed say `same`, even those above it, and their panels name that gate.
 - A turn is measured at the run's start and the ends of its steps, with headings in degrees, positive toward the gate's open side. Ranges include both ends.
-- His widest heading is the greatest from the level of the gate before, or the start, to this pole's. The turn starts at the last of those points that's within 2 degrees of it.
+- His widest heading is the greatest from the level of the gate before the whole row, or the start, to that of the pole where the turn is given. The turn starts at the last of those points that's within 2 degrees of it.
 - The turn's reach ends level with the next gate that has the other side or that he missed, or else where his run ends. His final heading is the least from this pole's level to there.
 - A turn's skids run from its start to the next turn's. The first also takes all before it, and the last runs to the end of its reach. `skid` is the difference between two running totals, each rounded to a whole degree. `lost` adds up how much slower each of those steps ends than if it were carved, with any skating that he'd do then.
 - A turn of under 5 degrees, from widest to final, has no `above`, `out` or `early` and no mark on the sheet, though its start still divides the skids.
 - Halves are rounded away from zero, and -0.0 is never printed.
 - The sheet has any gate that a skier is said to have missed, and then those with the aimer's largest `lost` as printed, counting `-` as 0, up to six. The earlier gate wins a tie. A missed finish takes no panel, and is told at the top of the page.
 - The sheet is a still SVG on one white, upright A4 page, with its gates in course order. Every mark is inside its panel, no words overlap, and the skiers can be told apart in black and white.
-- Each panel has its own scale, and its grid runs through the pole. It takes in the turns' starts, both skiers as they're level with the pole, any miss of that gate, and those of the turns' skids that are within 15 m of the pole. A shared turn's start is marked only at its first gate.
+- Each panel has its own scale, and its grid runs through the pole. It takes in the turns' starts, both skiers as they're level with the pole, any miss of that gate, and those of the turns' skids that are within 15 m of the pole. A shared turn's start is marked only at the gate where it's given.
 - A panel's grid squares are 1 m, unless its lines would be under 1 mm apart on paper, which takes a view over about 70 m long or 45 m wide. Then they're 10, 100 or 1000 m. Each panel says how large they are.
 - A long name is set smaller on the sheet, and is cut after 100 characters.
 - A lesson is refused, with nothing written, on a course with no gates, or if the sheet would replace the course or the animation under any name, even if the animation isn't there yet. So is `--gates` without `--lesson`, with a repeat, or with anything but one to six of the course's gate numbers and the commas between them.

@@ -48,7 +48,7 @@ A skid still costs speed. If carving the turn would leave him at just 2 m/s, the
 - `skid`: degrees skidded from this turn's start to the next turn's.
 - `lost`: the km/h that those skids cost.
 
-Gates in a row with the same side share one turn, so all but the first say `same`. A turn of under 5 degrees has `-` for the first three figures. A missed gate says `missed`, and that skier has no later figures. NOTES.md says exactly how a turn is measured.
+Gates in a row with the same side share one turn. It's given at the outermost of the poles that he passed, which is the one furthest toward their open side, and the others say `same`. A turn of under 5 degrees has `-` for the first three figures. A missed gate says `missed`, and that skier has no later figures. NOTES.md says exactly how a turn is measured.
 
 The sheet has a panel for each of up to six gates: any that a skier missed, and then those where the aimer lost most. `--gates 9,3,4` picks one to six instead. The planner has a solid line and a ring where his turn starts, and the aimer has dashes and a diamond. Each panel has its own scale, so count squares from the pole. They're a metre across, unless the panel says otherwise.
 
@@ -80,7 +80,7 @@ A run is made of steps, which each go up to a metre down the hill.
 
 **Pictures and lessons**
 - Both tables and both pictures are made from one race, on the course that was read. Each skier's turns are measured on his own run.
-- A skier has a turn at each gate that he passed, or shares one if the gate before has the same side. He has none at or after the gate that he missed.
+- In each row of gates with the same side, a skier has one turn. It's given at the outermost pole that he passed, or the first on a tie, and the others that he passed name that gate. He has none at or after the gate that he missed.
 - A finisher's skids by turn add up exactly to his total.
 
 **Where the proofs stop**

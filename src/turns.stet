@@ -36,26 +36,35 @@ pub fn measure(course: Course, run: Run) -> List<Entry> {
 
   passed = min(run.verdict.splits.size, course.gates.size)
   totals = run.track.skid_totals(course.skis)
-  var entries = List<Entry>(), from = 0, leader = 0, next = 0
+  var entries = List<Entry>(), from = 0, row = Row { first: 0, outermost: 0, end: 0 }
   for gate in 0..course.gates.size {
     invariant skid_sum(entries) == totals[from]
-    invariant if gate > 0 and next == course.gates.size { from == run.track.points.size - 1 }
-    invariant entries.size == gate
-    invariant if gate == 0 { next == 0 } else { min(gate, passed) <= next <= passed }
-    invariant every i in gate..next { course.gates[i].side == course.gates[i - 1].side }
-    invariant if 0 < next < passed { course.gates[next].side != course.gates[next - 1].side }
+    invariant if gate > row.outermost and row.end == course.gates.size {
+      from == run.track.points.size - 1
+    }
 
+    invariant entries.size == gate
+    invariant if gate == 0 or passed == 0 {
+      row.end == 0
+    } else {
+      row.first < min(gate, passed) <= row.end and is_row(course, passed, row)
+    }
+
+    if gate == row.end and gate < passed { row = row_from(course, gate, passed) }
     if gate >= passed {
       entries.push(if gate == passed { :missed } else { :after_miss })
-    } else if gate < next {
-      entries.push(:same(leader))
+    } else if gate != row.outermost {
+      entries.push(:same(row.outermost))
     } else {
-      leader = gate
-      next = end_of_row(course, gate, passed)
-      reach = end_of_reach(course, run.track, next)
-      to = if next < passed { start_of(course, run.track, next).point } else { reach }
+      reach = end_of_reach(course, run.track, row.end)
+      to = if row.end < passed {
+        start_of(course, run.track, row_from(course, row.end, passed)).point
+      } else {
+        reach
+      }
+
       entries.push(:turn(GateTurn {
-        onset: onset_at(course, run.track, gate, reach),
+        onset: onset_at(course, run.track, row, reach),
         from,
         to,
         skid: totals[to] - totals[from],
@@ -105,6 +114,28 @@ spec fn skid_sum(entries: [Entry]) -> Int {
   entries.sum(entry => if entry is :turn(turn) { turn.skid } else { 0 })
 }
 
+// Gates in a row with the same side, which a skier passed. `end` is one past the last of them.
+data Row { first: Size, outermost: Size, end: Size }
+
+spec fn is_row(course: Course, passed: Int, row: Row) -> Bool {
+  row.first <= row.outermost < row.end <= passed <= course.gates.size
+    and (every i in row.first..row.end { course.gates[i].side == course.gates[row.first].side })
+    and (row.end == passed or course.gates[row.end].side != course.gates[row.first].side)
+    and is_outermost(course, passed, row.outermost)
+}
+
+fn row_from(course: Course, first: Size, passed: Size) -> Row {
+  proved require first < passed <= course.gates.size
+  proved require first == 0 or course.gates[first - 1].side != course.gates[first].side
+
+  claim result.first == first and is_row(course, passed, result)
+
+  end = end_of_row(course, first, passed)
+  outermost = course.gates[first..end].find_max_by(gate => course.gates[first].room(gate.x))
+    else panic("a row has a gate")
+  Row { first, outermost: first + outermost, end }
+}
+
 // Returns the next gate that has the other side or was missed, or else one past the last.
 fn end_of_row(course: Course, gate: Size, passed: Size) -> Size {
   for later in gate + 1..passed {
@@ -132,9 +163,9 @@ fn openness(gate: Gate, skier: Skier) -> F64 {
 
 data Start { point: Size, widest: F64 }
 
-fn start_of(course: Course, track: Track, number: Size) -> Start {
-  gate = course.gates[number]
-  top = if number == 0 { 0 } else { last_point_by(track, course.gates[number - 1].y) }
+fn start_of(course: Course, track: Track, row: Row) -> Start {
+  gate = course.gates[row.outermost]
+  top = if row.first == 0 { 0 } else { last_point_by(track, course.gates[row.first - 1].y) }
   headings = track.points[top..last_point_by(track, gate.y) + 1].map(skier => openness(gate, skier))
   widest = headings.max() else panic("he got down to this gate")
   last = headings.find_last_where(heading => widest - heading <= start_slack)
@@ -142,9 +173,9 @@ fn start_of(course: Course, track: Track, number: Size) -> Start {
   Start { point: top + last, widest }
 }
 
-fn onset_at(course: Course, track: Track, number: Size, reach: Size) -> Onset? {
-  gate = course.gates[number]
-  Start { point, widest } = start_of(course, track, number)
+fn onset_at(course: Course, track: Track, row: Row, reach: Size) -> Onset? {
+  gate = course.gates[row.outermost]
+  Start { point, widest } = start_of(course, track, row)
   headings =
     track.points[last_point_by(track, gate.y)..reach + 1].map(skier => openness(gate, skier))
   final = headings.min() else panic("a turn's reach takes in its pole")

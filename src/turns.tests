@@ -48,6 +48,19 @@ test "gates in a row with the same side share a turn, which reaches past them al
   expect entries[1..] == [:same(0), :same(0)]
 }
 
+test "a shared turn is measured at its outermost pole, and may start above the whole row" {
+  (sign, poles) = each(
+    (1.0, [gate(15, 3, :right), gate(16, 5, :right), gate(16, 7, :right)]),
+    (-1.0, [gate(25, 3, :left), gate(24, 5, :left), gate(24, 7, :left)]),
+  )
+
+  course = even_course(9, 3.0, poles)
+  run = steered(course, [5.0, 10.0, 5.0, 0.0, -2.0, -5.0, -10.0].map(h => h * sign))
+  entries = measure(course, run)
+  expect entries[0] == :same(1) and entries[2] == :same(1)
+  expect onset_of(entries[1]) == Onset { start: run.track.points[2], above: 30, out: 42, early: 60 }
+}
+
 test "a miss ends the reach, even in a row of gates with the same side" {
   course = even_course(9, 3.0, [gate(15, 2, :right), gate(25, 4, :right), gate(25, 6, :left)])
   entries = measure(course, steered(course, [5.0, 0.0, 0.0, -15.0, -30.0]))
