@@ -1201,3 +1201,104 @@ test "each skier's shared turn is at the outermost of the poles that he passed" 
 
   expect_lesson(course, results)
 }
+
+test "skaters cross a start that rises by a centimetre" with scenarios {
+  course = """
+    name Measured start
+    slope 20 40.04
+    carve 8
+    skid 0.4
+    gate 9.7 20 right
+    heights 4 4
+    heights 4.01 4.01
+    heights 2.5 2.5
+    heights 1 1
+    heights 0 0
+    """
+
+  results = """
+    Measured start
+    1 gate. The skis carve down to 8 m, and a degree of skid wastes 0.4% of the speed. Both skiers may skate.
+
+                               Planner                    Aimer
+                 section    time  km/h    section    time  km/h      gap
+    Gate 1          8.08    8.08    16       8.08    8.08    16     0.00
+    Finish          3.58   11.66    23       3.58   11.66    23     0.00
+
+    The planner finished in 11.66 s, and skidded through 0 degrees.
+    The aimer finished in 11.66 s, and skidded through 0 degrees.
+    It's a tie.
+
+    """
+
+  expect_results(course, results, "--skate")
+}
+
+test "a rise of exactly 2 in 100 is level enough to skate" with scenarios {
+  course = """
+    name Just level
+    slope 200 20.05
+    carve 8
+    skid 0.4
+    heights 0 0
+    heights 0.401 0.401
+    """
+
+  results = """
+    Just level
+    0 gates. The skis carve down to 8 m, and a degree of skid wastes 0.4% of the speed. Both skiers may skate.
+
+                               Planner                    Aimer
+                 section    time  km/h    section    time  km/h      gap
+    Finish         10.02   10.02     7      10.02   10.02     7     0.00
+
+    The planner finished in 10.02 s, and skidded through 0 degrees.
+    The aimer finished in 10.02 s, and skidded through 0 degrees.
+    It's a tie.
+
+    """
+
+  expect_results(course, results, "--skate")
+}
+
+test "a rise of a millimetre more is too steep to skate" with scenarios {
+  course = """
+    name Just too steep
+    slope 200 20.05
+    carve 8
+    skid 0.4
+    heights 0 0
+    heights 0.402 0.402
+    """
+
+  results = """
+    Just too steep
+    0 gates. The skis carve down to 8 m, and a degree of skid wastes 0.4% of the speed. Both skiers may skate.
+
+                               Planner                    Aimer
+                 section    time  km/h    section    time  km/h      gap
+    Finish        missed       -     -     missed       -     -
+
+    The planner missed the finish: ran out of speed.
+    The aimer missed the finish: ran out of speed.
+    No line through this course was found.
+
+    """
+
+  expect_results(course, results, "--skate", exit_code: 1)
+}
+
+test "the aimer skates across a flat that tilts by a centimetre" with scenarios {
+  course = """
+    slope 20 30
+    carve 10
+    skid 0.4
+    gate 12 15 right
+    heights 0 0.01
+    heights 0 0.01
+    """
+
+  with_course(course, () => {
+    expect run_command("course --skate").stdout.contains("The aimer finished in ")
+  })
+}
