@@ -68,20 +68,59 @@ fn plain_height(slope: Slope, heights: [Int], from: Place, to: Place, sample: In
   total
 }
 
-// Places are on a coarse lattice, so that ways often follow grid lines and go through corners.
-test "on random ground, a way rises just if walking it in small parts ever goes up" {
-  var rng = random.new(1), rising = 0
+// Whether a way is in a level square or on its edge, after `sample` equal parts of it.
+fn is_on_the_level(slope: Slope, heights: [Int], from: Place, to: Place, sample: Int) -> Bool {
+  x = (from.x * samples + (to.x - from.x) * sample) * (slope.columns - 1)
+  y = (from.y * samples + (to.y - from.y) * sample) * (slope.rows - 1)
+  (width, length) = (slope.width * samples, slope.length * samples)
+  for row in 0..slope.rows - 1 {
+    for column in 0..slope.columns - 1 {
+      if not (0 <= x - column * width <= width and 0 <= y - row * length <= length) { continue }
+      (a, c) = (row * slope.columns + column, (row + 1) * slope.columns + column)
+      across = [heights[a] - heights[a + 1], heights[c] - heights[c + 1]]
+      down = [heights[a] - heights[c], heights[a + 1] - heights[c + 1]]
+      if across.all(side => 100 * side.abs() * (slope.columns - 1) <= 2 * slope.width)
+          and down.all(side => 100 * side.abs() * (slope.rows - 1) <= 2 * slope.length) {
+        return true
+      }
+    }
+  }
+
+  false
+}
+
+// Places are on a coarse lattice, so that ways often follow grid lines and go through corners. With
+// heights in centimetres, many sides are just 2 in 100. In metres, only flat squares are level.
+test "on random ground, a way rises just if walking it ever goes up outside the level squares" {
+  unit = each(10, 1000)
+  var rng = random.new(1), rising = 0, excused = 0
   for _ in 0..2000 {
     (columns, rows, fall) = (2 + rng.below(4), 2 + rng.below(4), rng.below(4))
-    heights = List.filled_by(columns * rows, i => 1_850_700 + rng.below(4) - fall * (i / columns))
+    heights =
+      List.filled_by(columns * rows, i => 1_850_700 + unit * (rng.below(4) - fall * (i / columns)))
     slope = ground(3000, 2000, columns, heights)
     from = at(250 * rng.below(13), 250 * rng.below(5))
     to = at(250 * rng.below(13), from.y + 250 + 250 * rng.below(4))
     way = List.filled_by(samples + 1, sample => plain_height(slope, heights, from, to, sample))
-    goes_up = not way.reversed().is_sorted()
+    ups = List.filled_by(samples, sample => sample).filter(sample => way[sample] < way[sample + 1])
+    goes_up = ups.any(up => {
+      not [up, up + 1].any(sample => is_on_the_level(slope, heights, from, to, sample))
+    })
+
     expect slope.rises_between(from, to) == goes_up
-    if goes_up { rising += 1 }
+    if goes_up { rising += 1 } else if not ups.is_empty() { excused += 1 }
   }
 
-  expect 500 < rising < 1500
+  expect 500 < rising < 1500 and (unit == 1000 or excused > 150)
+}
+
+test "a rise along a grid line doesn't count if the square on either side of it is level" {
+  (heights, is_level) = each(
+    ([0, 0, 0, 20, 20, 21], true),
+    ([0, 0, 0, 21, 20, 20], true),
+    ([0, 0, 0, 21, 20, 21], false),
+  )
+
+  slope = ground(2000, 1000, 3, heights)
+  expect slope.rises_between(at(1000, 0), at(1000, 1000)) == not is_level
 }
