@@ -17,7 +17,7 @@ None.
 11. A finisher's skids by turn add up exactly to the degrees that his result gives.
 12. Every figure and mark of a lesson comes from the runs that were timed, and nobody is given a turn at or after a gate that he missed.
 13. Asking for a lesson changes no time, and nothing in the animation.
-14. Skating never takes a skier above 2 m/s, and never helps him on a step where the ground rises.
+14. Skating never takes a skier above 2 m/s, and never helps him on a step that rises outside the level squares.
 
 ## Other rules
 - A gate is one turning pole and a side, with no outer pole. It needs half a metre of slope on its open side. Left and right are as seen from the finish, so the picture's left is the skier's right.
@@ -26,12 +26,13 @@ None.
 - He turns toward that heading as hard as he can, and goes straight down after the last gate. If he can't come round in time, he misses.
 - There's one exception to turning as hard as he can. On skis that carve tighter than 3 m, toward a gate that's less than 20 cm below the one before, he doesn't steepen a heading that's already over 50 degrees. That keeps him off a pole that he's level with but not yet past (rule 9). He can't look back at it (rule 10), so he also holds back in some such places where the turn would have been safe.
 - The tightest skid has a radius of 3 m, or the carving limit if that's smaller. A turn's radius is measured on the map.
-- A skid wastes a percentage of the speed for each degree turned beyond what the skis could have carved. A waste of 0 is refused, since a tight turn must always cost speed. The degrees of one step are added up, so a very wasteful skid can stop a skier dead, and he doesn't set off again. With `--skate`, that only happens where the ground rises, or where even carving would leave him at 2 m/s.
+- A skid wastes a percentage of the speed for each degree turned beyond what the skis could have carved. A waste of 0 is refused, since a tight turn must always cost speed. The degrees of one step are added up, so a very wasteful skid can stop a skier dead, and he doesn't set off again. With `--skate`, that only happens on a step that he may not skate, or where even carving would leave him at 2 m/s.
 - The search makes up to three wide sweeps that look for time. Only if neither they nor the aimer finish does it make up to two more, which look for any way down, and then it gives up.
 - A skier who misses a gate skis on in the picture, but gets no more times. One who runs out of speed or leaves the slope misses the next gate, or the finish.
 - If no line is found, the table and the picture still show the attempt that got furthest. That's the one that passed most gates, and of those, the one that got furthest down toward the next.
 - Both skiers push off at 2 m/s, straight down the map. They never pole or leave the snow, only skate with `--skate`, and never head more than about 78 degrees from straight down the map.
-- With `--skate`, a skier may skate on any step along which the ground never rises. Level ground counts, at any height, and any rise at all rules it out, however low or short.
+- A square of the heights' grid is level if none of its four sides is steeper than 2 in 100, up or down. Exactly 2 in 100 counts.
+- With `--skate`, a skier may skate on any step that only rises inside level squares or along their edges, if at all. Any other rise rules it out, however low or short. Gliding always meets the true ground.
 - If such a step would end below 2 m/s, or he'd run out of speed on it, it ends at 2 m/s. It then takes its length over the snow, divided by the mean of the speeds at its two ends. He glides the whole of any other step.
 - A skater pays for a skid (rule 3). If even the carved turn would end at just 2 m/s, the skid takes its usual share of that, and one that wastes all of it stops him. If the carved turn would end above 2 m/s, any skid leaves him at least 2 m/s.
 - With `--skate`, the line about the gates and the skis ends with `Both skiers may skate.` in the table and both pictures, and fits in them. A skier who skates is drawn like any other.

@@ -34,7 +34,9 @@ A turn's radius is measured on the map, like every other distance. On a 20 degre
 
 Four metres of level snow at the start stop a skier who only glides. With `--skate`, both skiers skate to keep up their push-off speed of 2 m/s, on level ground and on slopes that are too gentle for gliding. It never makes them faster than that.
 
-Nobody skates uphill. If the ground rises anywhere along a step, by however little, he glides the whole of that step and may stop. If he gets over the rise, his next step without one brings him back to 2 m/s.
+No measured flat is exactly level, so a square of the heights' grid counts as level if none of its four sides is steeper than 2 in 100, up or down. That's 20 cm in 10 m, and exactly that much counts. He can skate up a rise that's inside such a square, or along its edge. Gliding still meets the true ground.
+
+Nobody skates up anything else. If a step rises anywhere outside the level squares, by however little, he glides the whole of that step and may stop. If he gets over the rise, his next step without one brings him back to 2 m/s.
 
 A skid still costs speed. If carving the turn would leave him at just 2 m/s, the skid takes its share of that, and a very wasteful one can stop him.
 
@@ -75,8 +77,8 @@ A run is made of steps, which each go up to a metre down the hill.
 - The heading that the aimer wants for a step depends on no gate but the next.
 
 **Skating**
-- Skating only helps on a step where the ground never rises, and which would have stopped the skier or ended below 2 m/s. It never takes him above 2 m/s.
-- Where the ground never rises, a skater who stays on the slope ends each carved step at 2 m/s or more. So does one who skids, but only if carving would have left him above 2 m/s.
+- Skating only helps on a step that never rises outside the level squares, and which would have stopped the skier or ended below 2 m/s. It never takes him above 2 m/s.
+- On a step with no such rise, a skater who carves and stays on the slope ends at 2 m/s or more. So does one who skids, but only if carving would have left him above 2 m/s.
 
 **Pictures and lessons**
 - Both tables and both pictures are made from one race, on the course that was read. Each skier's turns are measured on his own run.
@@ -87,7 +89,7 @@ A run is made of steps, which each go up to a metre down the hill.
 
 The rules above rely on these jobs, which are only tested:
 - Reading the course and the options, and all printing and drawing.
-- Working out a step: where it ends, how long it takes, its speed, how much it skids and what that costs. That includes whether the ground rises, and whether he can climb it.
+- Working out a step: where it ends, how long it takes, its speed, how much it skids and what that costs. That includes which squares are level, whether the ground rises outside them, and whether he can climb it.
 - Measuring how near a step comes to a pole. Only the 20 cm when he's level with the pole is proved outright.
 - Steering: which gate is the aimer's next, how he aims at it, and whether the search finds a quick line, or any line.
 - Working out where a turn starts, its figures, and which skids belong to it.
@@ -95,7 +97,7 @@ The rules above rely on these jobs, which are only tested:
 ## What's only tested
 
 - The motion, against the exact solution for a straight run, a circle, the speed of a free fall, and a plain model of each step on bumpy ground, including bumps that are smaller than a step.
-- Whether the ground rises along a step, against walking it in small parts with exact heights. Skating, against the plain model of a step on 3000 random terraces.
+- Whether a step rises outside the level squares, against walking it in small parts with exact heights. Skating, against the plain model of a step on 3000 random terraces.
 - Straddles, against walking the whole track and measuring to the pole.
 - The aimer's line, by measuring square from it to the pole. That he doesn't straddle once he has come round to it is tested at angles up to the limit on heading, and on random courses with gates as little as a millimetre apart.
 - The search, against trying every sequence of turns on tiny courses, and against lines that are known to exist. It isn't sure to find the very quickest line, or a narrow way through.

@@ -18,7 +18,7 @@ data Options {
   out: cli.File?,     // where to save the animation, in place of race.svg
   carve: Text?,       // the radius of the tightest carved turn, in place of the course's
   skid: Text?,        // the speed lost for each degree of skid, in place of the course's
-  skate: Bool,        // let both skiers skate at 2 m/s where the ground doesn't rise
+  skate: Bool,        // let both skiers skate at 2 m/s where it's level or downhill
   lesson: cli.File?,  // show where each turn starts, and save a sheet of it here
   gates: Text?,       // one to six gates for the sheet, as in 9,3,4
 }

@@ -236,7 +236,7 @@ test "a skater who'd stop before a drop ends at 2 m/s, and is timed over all of 
 }
 
 test "a skater glides the whole of a step with a rise, and gets back to 2 m/s on the next" {
-  lip = profile([1.0, 1.001, 0.99, 0.99, 0.99])
+  lip = profile([1.0, 1.011, 0.99, 0.99, 0.99])
   over = moved(step(skating(lip), at_start(lip), 0, metre))
   expect over == moved(step(lip, at_start(lip), 0, metre)) and over.speed < 1_800_000
   expect moved(step(skating(lip), over, 0, metre)).speed == 2_000_000
@@ -282,7 +282,7 @@ fn terraced_course(edit rng: random.Rng) -> Course {
   Course { ..even_course(2, 0.0), slope: ground, start: 6 * metre, skis }
 }
 
-// Whether the ground rises is tested against a model of its own, in slope.tests.
+// Whether a step climbs is tested against a model of its own, in slope.tests.
 test "on terraces, skating changes just the steps that the rules say, and as they say" {
   var rng = random.new(1), skated = 0, charged = 0, refused = 0
   for _ in 0..3000 {
@@ -302,7 +302,7 @@ test "on terraces, skating changes just the steps that the rules say, and as the
     outcome = step(skating(gliding), skier, heading, descent)
     end = moved(step(gliding, Skier { ..skier, speed: 9_000_000 }, heading, descent)).place()
     is_slow = speed_after(unaided) < 2.0
-    if not is_slow or gliding.slope.rises_between(skier.place(), end) {
+    if not is_slow or gliding.slope.climbs_between(skier.place(), end) {
       expect outcome == unaided
       if is_slow { refused += 1 }
       continue

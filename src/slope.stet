@@ -93,10 +93,10 @@ fn Axis.pass(edit self, share: F64) {
   if @next_line <= share { @next_line += 1.0 / (@to - @from).abs() }
 }
 
-// Whether the ground rises anywhere along the straight way to a place further down the map. This
-// works in whole numbers and not with `follow`, whose pieces can hide a slight rise, and whose
-// rounding can make one out of level ground.
-pub fn Slope.rises_between(self, from: Place, to: Place) -> Bool {
+// Whether the straight way to a place further down the map rises anywhere outside the level
+// squares. This works in whole numbers and not with `follow`, whose pieces can hide a slight rise,
+// and whose rounding can make one out of level ground.
+pub fn Slope.climbs_between(self, from: Place, to: Place) -> Bool {
   require from.x <= @width, to.x <= @width, from.y < to.y <= @length
 
   // Places are scaled so that each cell is as wide and as long as the whole slope.
@@ -120,7 +120,11 @@ pub fn Slope.rises_between(self, from: Place, to: Place) -> Bool {
     at_first_tick = across * (cell.across * @length + cell.twist * (y - top))
       + down * (cell.down * @width + cell.twist * (x - left))
     each_tick = 2 * cell.twist * across.sign()
-    if at_first_tick + max(each_tick * done, each_tick * end) > 0 { return true }
+    if at_first_tick + max(each_tick * done, each_tick * end) > 0 and not @is_level(cell) {
+      // A way that runs down a cell's left side is also on the edge of the cell beside it.
+      is_shared = across == 0 and x == left and column > 0
+      if not (is_shared and @is_level(@cell(column - 1, row))) { return true }
+    }
 
     if end == at_side { column += across.sign() }
     if end == at_bottom { row += 1 }
@@ -139,6 +143,13 @@ fn Slope.cell(self, column: Size, row: Size) -> Cell {
   below = above + @columns
   (across, down) = (@rise(above, above + 1), @rise(above, below))
   Cell { across, down, twist: @rise(below, below + 1) - across }
+}
+
+// A square counts as level if none of its four sides is steeper than 2 in 100.
+fn Slope.is_level(self, cell: Cell) -> Bool {
+  across = max(cell.across.abs(), (cell.across + cell.twist).abs())
+  down = max(cell.down.abs(), (cell.down + cell.twist).abs())
+  100 * across * (@columns - 1) <= 2 * @width and 100 * down * (@rows - 1) <= 2 * @length
 }
 
 // From one grid point to another. It's exact, since a course's heights are whole millimetres.

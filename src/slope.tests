@@ -12,27 +12,27 @@ test "level ground doesn't rise, at any height or heading, and nor does a contou
   base = each(0, 1_850_700, -9_999_999, 9_990_001)
   level = ground(21_000, 30_710, 8, List.filled(24, base))
   for x in 0..=21_000 by 700 {
-    expect not level.rises_between(at(x, 15_000), at(10_001, 15_999))
+    expect not level.climbs_between(at(x, 15_000), at(10_001, 15_999))
   }
 
   // This plane falls as much down the map as it climbs toward the right.
   tilted = ground(7000, 7000, 8, List.filled_by(64, i => base + 333 * (i % 8 - i / 8)))
   for y in 0..6000 by 37 {
-    expect not tilted.rises_between(at(y + 1, y), at(y + 1000, y + 999))
-    expect tilted.rises_between(at(y, y), at(y + 1000, y + 999))
+    expect not tilted.climbs_between(at(y + 1, y), at(y + 1000, y + 999))
+    expect tilted.climbs_between(at(y, y), at(y + 1000, y + 999))
   }
 }
 
 test "a way that only touches the foot of a bank doesn't rise" {
   bank = ground(3000, 3000, 4, List.filled_by(16, i => if i % 4 == 3 or i >= 12 { 500 } else { 0 }))
-  expect not bank.rises_between(at(each(1000, 2000), 1000), at(each(1000, 2000), 2000))
-  expect bank.rises_between(at(2000, 1000), at(2001, 2000))
-  expect bank.rises_between(at(2000, 1001), at(2000, 2001))
+  expect not bank.climbs_between(at(each(1000, 2000), 1000), at(each(1000, 2000), 2000))
+  expect bank.climbs_between(at(2000, 1000), at(2001, 2000))
+  expect bank.climbs_between(at(2000, 1001), at(2000, 2001))
 }
 
-test "the slightest rise counts, even if the way ends lower than it began" {
-  longest = ground(metre, max_distance, 2, [9_999_999, 9_999_999, 10_000_000, 10_000_000])
-  expect longest.rises_between(at(0, 0), at(0, 1))
+test "on a steep square the slightest rise counts, even if the way ends lower than it began" {
+  longest = ground(metre, max_distance, 2, [9_999_999, 9_999_978, 10_000_000, 9_999_979])
+  expect longest.climbs_between(at(0, 0), at(0, 1))
 
   // A lip that's 1 mm high and 2 mm long, in the middle of a step.
   lip = ground(metre, metre, 2, List.filled_by(2002, i => if i / 2 == 501 {
@@ -41,13 +41,13 @@ test "the slightest rise counts, even if the way ends lower than it began" {
     1000 - i / 2
   }))
 
-  expect lip.rises_between(at(0, 0), at(0, metre))
-  expect not lip.rises_between(at(0, 501), at(0, metre))
+  expect lip.climbs_between(at(0, 0), at(0, metre))
+  expect not lip.climbs_between(at(0, 501), at(0, metre))
 
   // Within one cell, the ground climbs for the first 2 mm of a diagonal and then falls.
   crest = ground(metre, metre, 2, [0, 1, 1, -498])
-  expect crest.rises_between(at(0, 0), at(metre, metre))
-  expect not crest.rises_between(at(2, 2), at(metre, metre))
+  expect crest.climbs_between(at(0, 0), at(metre, metre))
+  expect not crest.climbs_between(at(2, 2), at(metre, metre))
 }
 
 const samples = 2000
@@ -107,7 +107,7 @@ test "on random ground, a way rises just if walking it ever goes up outside the 
       not [up, up + 1].any(sample => is_on_the_level(slope, heights, from, to, sample))
     })
 
-    expect slope.rises_between(from, to) == goes_up
+    expect slope.climbs_between(from, to) == goes_up
     if goes_up { rising += 1 } else if not ups.is_empty() { excused += 1 }
   }
 
@@ -122,5 +122,5 @@ test "a rise along a grid line doesn't count if the square on either side of it 
   )
 
   slope = ground(2000, 1000, 3, heights)
-  expect slope.rises_between(at(1000, 0), at(1000, 1000)) == not is_level
+  expect slope.climbs_between(at(1000, 0), at(1000, 1000)) == not is_level
 }
