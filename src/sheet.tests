@@ -51,3 +51,8 @@ test "a long name is set smaller, and then cut" {
   expect words_of(heading("é".repeat(100)).text()) == "é".repeat(100)
   expect words_of(heading("é".repeat(101)).text()) == "é".repeat(100) + "…"
 }
+
+test "a panel shows the pole that made the aimer miss its own" {
+  course = even_course(30, 9.0, [gate(26, 12, :right), gate(25, 15, :left), gate(25, 28, :left)])
+  expect panels_of(sheet_of(course))[1].contains("2 1 Gate 2 ")
+}
