@@ -1,5 +1,6 @@
 #!/usr/bin/env python3
 # Reads back the lesson's sheet, and judges it against the printed tables and the animation.
+import random
 import re
 import subprocess
 import xml.etree.ElementTree as xml
@@ -9,13 +10,20 @@ from pathlib import Path
 from races import COURSES, ROLES, Race, course, points_of, zigzag
 from viewer import numbers, tag
 
-# A turn that starts far from its pole, a long name, skiers who stop long before a gate, and
-# skaters who skid on the flat, with a line about the skis that's about as long as it can be.
+# A turn that starts far from its pole, a long name, skiers who stop long before a gate, skaters who
+# skid on the flat, with a line about the skis that's about as long as it can be, and a crowd of
+# poles that are strewn at random, so that their numbers meet each other, the marks and the edges.
 FAR = ["130 200 right", "100 400 left", "20 401 left"]
+strew = random.Random(1).uniform
+CROWD = [
+    f"{10 + side * strew(0.3, 4):.2f} {2 + i / 4} {'left' if side > 0 else 'right'}"
+    for i, side in enumerate([1, -1, -1, 1] * 10)
+]
 EXTREMES = [
     (f"name {'W' * 150}\n" + course("200 420", FAR, ["99 99", "0 0"], "carve 900\nskid 0.4"), "gate 3"),
     (course("20 900", ["9 1 right", "12 890 left"], ["0 0", "0 0"]), "ran out of speed"),
     (course("20 60", zigzag(12, 0), ["0 0", "0 0"], "carve 888.888\nskid 0.888"), "wins", "--skate"),
+    (course("20 16", CROWD, ["4 4", "0 0"]), "The planner finished"),
 ]
 
 
@@ -151,6 +159,47 @@ def check_run(race, view, role, gate, cells):
     assert all(abs(miss - last) < 0.1 and view.shows(miss) for miss in misses)
 
 
+def around(point, across, down):
+    return point.real - across, point.imag - down, point.real + across, point.imag + down
+
+
+def check_poles(race, view, own):
+    # Every pole that's in view is drawn, and every one that's drawn is where the course has it.
+    places = [view.on_paper(pole) for pole in race.poles]
+    [own_dot], dots = of_class(view.group, "pole"), of_class(view.group, "other-pole")
+    map_box = (0, 0, view.size.real, view.size.imag)
+    shown = []
+    for dot in dots:
+        [gate] = [i for i, place in enumerate(places) if abs(place - offset(dot)) < 0.1]
+        assert is_inside(around(offset(dot), 0, 0), map_box)
+        assert float(dot.get("r")) < 0.7 * float(own_dot.get("r"))
+        shown.append(gate)
+    assert own not in shown and len(set(shown)) == len(shown)
+    for gate, place in enumerate(places):
+        assert gate in shown + [own] or not is_inside(around(place, 0.1, 0.1), map_box), gate
+
+    # Only the panel's own number is bold and on a flag. The others keep clear of all the marks.
+    [flag] = [group for group in view.group if group.find("{*}text") is not None]
+    labels = {int(text.text) - 1: next(boxes(text)) for text in of_class(view.group, "other-number")}
+    assert len(labels) + 1 == len(view.group.findall(".//{*}text")) and set(labels) <= set(shown)
+    assert [text.text for text in view.group.iter() if text.get("font-weight")] == [str(own + 1)]
+    kinds = [role + kind for role in ROLES for kind in ("-start", "-miss")]
+    marks = [flag, own_dot, *dots] + [mark for kind in kinds for mark in of_class(view.group, kind)]
+    taken = [box for mark in marks for box in boxes(mark, 0j, {"font-size": 3})]
+    for label in labels.values():
+        assert is_inside(label, map_box) and all(is_apart(label, box) for box in taken), label
+
+    # A number is beside its pole on the closed side, unless something's in the way there.
+    for gate, label in (labels | {own: next(box for box in boxes(flag) if box[4])}).items():
+        beside = complex(label[0] + label[2], label[1] + label[3]) / 2 - places[gate]
+        assert 1 < -race.open_sides[gate] * beside.real < 7 and abs(beside.imag) < 0.5
+    for gate in set(shown) - set(labels):
+        half_width = 0.9 * len(str(gate + 1)) + 0.4
+        room = around(places[gate] - race.open_sides[gate] * (half_width + 0.6), half_width, 2.1)
+        others = taken + list(labels.values())
+        assert not is_inside(room, map_box) or not all(is_apart(room, box) for box in others), gate
+
+
 # The line about the gates and the skis is the table's, and keeps within each picture's margins.
 def check_skis_line(race, page):
     line = race.printed.splitlines()[1]
@@ -180,8 +229,9 @@ def check_lesson(race):
     check_skis_line(race, page)
     for number, panel in zip(listed, panels):
         words = " ".join(text.text for text in panel.findall(".//{*}text"))
-        assert words.startswith(f"{number} Gate {number} ")
+        assert panel.find("{*}text").text == f"Gate {number}"
         view = Map(panel, race.poles[number - 1])
+        check_poles(race, view, number - 1)
         for role in ROLES:
             cells, miss = table[role][number - 1], race.misses.get(role, "no miss")
             assert [text.text for text in of_class(panel, role + "-figures")[0]] == [role.title()] + cells
