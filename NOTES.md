@@ -18,6 +18,7 @@ None.
 12. Every figure and mark of a lesson comes from the runs that were timed, and nobody is given a turn at or after a gate that he missed.
 13. Asking for a lesson changes no time, and nothing in the animation.
 14. Skating never takes a skier above 2 m/s, and never helps him on a step that rises outside the level squares.
+15. Every pole on the sheet is where the course has it.
 
 ## Other rules
 - A gate is one turning pole and a side, with no outer pole. It needs half a metre of slope on its open side. Left and right are as seen from the finish, so the picture's left is the skier's right.
@@ -55,6 +56,7 @@ None.
 - The sheet has any gate that a skier is said to have missed, and then those with the aimer's largest `lost` as printed, counting `-` as 0, up to six. The earlier gate wins a tie. A missed finish takes no panel, and is told at the top of the page.
 - The sheet is a still SVG on one white, upright A4 page, with its gates in course order. Every mark is inside its panel, no words overlap, and the skiers can be told apart in black and white.
 - Each panel has its own scale, and its grid runs through the pole. It takes in the turns' starts, both skiers as they're level with the pole, any miss of that gate, and those of the turns' skids that are within 15 m of the pole. A shared turn's start is marked only at the gate where it's given.
+- A panel has every pole that's within its map, and the others don't change its view or scale. Its own is a black dot with a flag. Each other is a smaller grey dot, with a plain number level with it on its closed side. That's left off only where it would leave the map, or overlap the flag, a pole, the mark of a start or a miss, or the number of an earlier gate. It may cross a track.
 - A panel's grid squares are 1 m, unless its lines would be under 1 mm apart on paper, which takes a view over about 70 m long or 45 m wide. Then they're 10, 100 or 1000 m. Each panel says how large they are.
 - A long name is set smaller on the sheet, and is cut after 100 characters.
 - A lesson is refused, with nothing written, on a course with no gates, or if the sheet would replace the course or the animation under any name, even if the animation isn't there yet. So is `--gates` without `--lesson`, with a repeat, or with anything but one to six of the course's gate numbers and the commas between them.

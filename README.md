@@ -52,7 +52,7 @@ A skid still costs speed. If carving the turn would leave him at just 2 m/s, the
 
 Gates in a row with the same side share one turn. It's given at the outermost of the poles that he passed, which is the one furthest toward their open side, and the others say `same`. A turn of under 5 degrees has `-` for the first three figures. A missed gate says `missed`, and that skier has no later figures. NOTES.md says exactly how a turn is measured.
 
-The sheet has a panel for each of up to six gates: any that a skier missed, and then those where the aimer lost most. `--gates 9,3,4` picks one to six instead. The planner has a solid line and a ring where his turn starts, and the aimer has dashes and a diamond. Each panel has its own scale, so count squares from the pole. They're a metre across, unless the panel says otherwise.
+The sheet has a panel for each of up to six gates: any that a skier missed, and then those where the aimer lost most. `--gates 9,3,4` picks one to six instead. The planner has a solid line and a ring where his turn starts, and the aimer has dashes and a diamond. The panel's own pole has a flag, and any other in view is a smaller dot, with its number on its closed side if there's room. Each panel has its own scale, so count squares from the pole. They're a metre across, unless the panel says otherwise.
 
 ## What's proved
 
@@ -108,5 +108,5 @@ The rules above rely on these jobs, which are only tested:
   - test/markers.py checks the poles, flags, start and finish, and where and when a miss is marked.
 - A lesson's figures, against a slow model on 1500 random runs with skating and 1500 without, and the choice of gates for the sheet.
 - That asking for a lesson changes no time and nothing in the animation, and that the sheet never replaces the course or the animation.
-- The sheet. On fourteen courses, test/sheet.py reads back its figures, tracks, skids, starts and misses, and judges them against the tables and the animation. It also checks that every mark is inside its panel, that the line about the skis fits both pictures, and that no words overlap, by estimating their widths in Helvetica.
+- The sheet. On fifteen courses, test/sheet.py reads back its figures, tracks, skids, starts and misses, and judges them against the tables and the animation. It judges each panel's poles and their numbers against the course. It also checks that every mark is inside its panel, that the line about the skis fits both pictures, and that no words overlap, by estimating their widths in Helvetica.
 - That odd courses don't crash it. Indexes and arithmetic are checked at run time, and so is the order of a course's gates. slow/largest.sh runs the largest course, and a level one as large with `--skate`, through the program that `PROGRAM` names.

@@ -1,4 +1,5 @@
-// Draws the map in a panel of the sheet: one pole, and both runs around it.
+// Draws the map in a panel of the sheet: one pole, both runs around it, and any other poles in
+// view.
 import markup
 import ./course { Course, Gate }
 import ./lesson { Lesson }
@@ -15,6 +16,10 @@ const height = 71.0
 const padding = 4.0
 const closest_grid = 1.0
 const longest_piece = 0.5  // A curve is drawn as straight pieces of up to about this length.
+const pole_radius = 0.75
+const other_pole_radius = 0.5
+const other_number_size = 2.8
+const mark_reach = 1.9  // No mark of a start or a miss goes further from its place.
 
 // A map takes in at least this many metres above and below its pole.
 const least_above = 4.0
@@ -90,6 +95,7 @@ fn View.on_paper(self, point: Point) -> Point {
 pub fn View.draw(self, course: Course, race: Race, lesson: Lesson, gate: Size) -> Html {
   pole = @on_paper(place_of(course.gates[gate]))
   var skids = List<Html>(), tracks = List<Html>(), marks = List<Html>()
+  var taken: List<Area> = [flag_area(course.gates[gate], gate, pole)]
   for role in Role.all {
     run = role.run(race)
     skidded = skidded_steps(course, run.track.points).map(step => @trace(step))
@@ -97,17 +103,90 @@ pub fn View.draw(self, course: Course, race: Race, lesson: Lesson, gate: Size) -
     tracks.push(track_line(role, @trace(run.track.points)))
     entry = lesson.entry(role, gate)
     if entry is :turn(turn) and turn.onset is some(onset) {
-      marks.push(start_mark(role, @on_paper(place(onset.start))))
+      at = @on_paper(place(onset.start))
+      marks.push(start_mark(role, at))
+      taken.push(around(at, mark_reach))
     } else if entry is :missed and scenery.scene_of_miss(course, run) is some(skier) {
-      marks.push(miss_mark(role, @on_paper(place(skier))))
+      at = @on_paper(place(skier))
+      marks.push(miss_mark(role, at))
+      taken.push(around(at, mark_reach))
     }
   }
 
   """
     {@grid(pole)}{skids}{flag(course.gates[gate], gate, pole)}{tracks}{marks}
-    <circle class="pole" transform="translate({pole.written()})" r=".75"/>
+    {@other_poles(course, gate, taken)}
+    <circle class="pole" transform="translate({pole.written()})" r="{pole_radius}"/>
     """
 }
+
+// A small grey dot for each other pole in view, with its number where there's room.
+fn View.other_poles(self, course: Course, own: Size, take taken: List<Area>) -> Html {
+  places = course.gates.map(gate => @on_paper(place_of(gate)))
+  shown = List
+    .filled_by(places.size, gate => gate)
+    .filter(gate => gate != own and is_on_map(places[gate]))
+  taken.extend(shown.map(gate => around(places[gate], other_pole_radius)))
+
+  var parts = List<Html>()
+  for gate in shown {
+    parts.push("""
+      <circle class="other-pole" transform="translate({places[gate].written()})" r="{other_pole_radius}" fill="#666"/>
+      """)
+    area = number_area(course.gates[gate], gate, places[gate])
+    if not (is_on_map(area.low) and is_on_map(area.high))
+        or taken.any(other => other.overlaps(area)) {
+      continue
+    }
+
+    taken.push(area)
+    centre = between(area.low, area.high, 0.5)
+    parts.push("""
+      <text class="other-number" x="{number(centre.x)}" y="{number(centre.y + 0.33 * other_number_size)}" font-size="{other_number_size}" text-anchor="middle">{gate + 1}</text>
+      """)
+  }
+
+  "{parts}"
+}
+
+// A rectangle on the paper, from its top left corner to its bottom right.
+data Area { low: Point, high: Point }
+
+fn Area.overlaps(self, other: Area) -> Bool {
+  @low.x < other.high.x
+    and other.low.x < @high.x
+    and @low.y < other.high.y
+    and other.low.y < @high.y
+}
+
+fn around(at: Point, reach: F64) -> Area {
+  Area {
+    low: Point { x: at.x - reach, y: at.y - reach },
+    high: Point { x: at.x + reach, y: at.y + reach },
+  }
+}
+
+// What lies from `near` to `far` on a pole's closed side, and within `reach` of its level.
+fn beside(gate: Gate, pole: Point, near: F64, far: F64, reach: F64) -> Area {
+  (left, right) = if gate.side == :left { (near, far) } else { (-far, -near) }
+  Area {
+    low: Point { x: pole.x + left, y: pole.y - reach },
+    high: Point { x: pole.x + right, y: pole.y + reach },
+  }
+}
+
+// This takes in the flag's outline, and its pole.
+fn flag_area(gate: Gate, position: Size, pole: Point) -> Area {
+  beside(gate, pole, -pole_radius, flag_length(position) + 0.1, 2.1)
+}
+
+// It's large enough for any usual font.
+fn number_area(gate: Gate, position: Size, pole: Point) -> Area {
+  length = 0.63 * other_number_size * F64("{position + 1}".size)
+  beside(gate, pole, 0.9, 0.9 + length, 0.59 * other_number_size)
+}
+
+fn is_on_map(point: Point) -> Bool { 0.0 <= point.x <= width and 0.0 <= point.y <= height }
 
 // The side of a grid square. It's one metre, unless the lines would then run together.
 pub fn View.grid_metres(self) -> Int {
@@ -152,7 +231,7 @@ fn View.trace(self, points: [Skier]) -> Text {
     }
   }
 
-  parts = line.split_where(point => not (0.0 <= point.x <= width and 0.0 <= point.y <= height))
+  parts = line.split_where(point => not is_on_map(point))
   parts.filter(part => part.size > 1).map(part => line_through(part)).join("")
 }
 

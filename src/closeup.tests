@@ -28,3 +28,11 @@ test "a track is cut where it leaves the map, and isn't joined up when it comes 
   path = View { centre: Point { x: 16.0, y: 4.0 }, scale: 5.0 }.trace(swerve.points)
   expect path.starts_with("M42.5 15.5 ") and path.count("M") == 2
 }
+
+test "other poles don't change a panel's view or scale" {
+  course = even_course(30, 9.0, [gate(22, 12, :right), gate(21, 15, :left)])
+  runs = race.hold(course, 8)
+  taught = lesson.prepare(course, runs, none)
+  moved = Course { ..course, gates: [course.gates[0], gate(each(1, 39), each(13, 29), :left)] }
+  expect frame(moved, runs, taught, 0) == frame(course, runs, taught, 0)
+}
