@@ -79,9 +79,12 @@ pub fn hold(course: Course, effort: Effort = 32) -> Race {
     if found.verdict.outcome is :finished(_) { break }
   }
 
-  // A line that only a dogged sweep can find would be lost to a brisk one that polished it.
+  // If it takes a dogged sweep to find a line, it takes dogged ones to polish it.
   manner: Manner = if best.verdict.outcome is :finished(_) { :brisk } else { :dogged }
   for sweep in last_sweeps {
+    // This spares the proof a long search too.
+    invariant if best.verdict.outcome is :missed(_) { gets_as_far(course, best, simple) }
+
     if best.verdict.outcome is :finished(_) { break }
 
     // This attempt is only shown if it gets further, so the best so far is the challenger.
