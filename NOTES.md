@@ -28,9 +28,9 @@ None.
 - There's one exception to turning as hard as he can. On skis that carve tighter than 3 m, toward a gate that's less than 20 cm below the one before, he doesn't steepen a heading that's already over 50 degrees. That keeps him off a pole that he's level with but not yet past (rule 9). He can't look back at it (rule 10), so he also holds back in some such places where the turn would have been safe.
 - The tightest skid has a radius of 3 m, or the carving limit if that's smaller. A turn's radius is measured on the map.
 - A skid wastes a percentage of the speed for each degree turned beyond what the skis could have carved. A waste of 0 is refused, since a tight turn must always cost speed. The degrees of one step are added up, so a very wasteful skid can stop a skier dead, and he doesn't set off again. With `--skate`, that only happens on a step that he may not skate, or where even carving would leave him at 2 m/s.
-- The search makes up to three wide sweeps that look for time. Only if neither they nor the aimer finish does it make up to two more, which look for any way down, and then it gives up.
+- The search makes up to three wide sweeps that look for time. Only if neither they nor the aimer finish does it make up to two more, which look for any way down, and then it gives up. So it can overlook a way with little speed to spare, however wide it is at the poles, a way with only centimetres of room, one that needs a skid which all but stops the skier, or a narrow strip of good ground far to one side of the gates. The line that it finds may not be the quickest.
 - A skier who misses a gate skis on in the picture, but gets no more times. One who runs out of speed or leaves the slope misses the next gate, or the finish.
-- If no line is found, the table and the picture still show the attempt that got furthest. That's the one that passed most gates, and of those, the one that got furthest down toward the next.
+- If no line is found, the table and the picture still show the attempt that got furthest. That's the one that passed most gates, and of those, the one that got furthest down toward the next. One of the last two sweeps is only shown if it got further than all before it.
 - Both skiers push off at 2 m/s, straight down the map. They never pole or leave the snow, only skate with `--skate`, and never head more than about 78 degrees from straight down the map.
 - A square of the heights' grid is level if none of its four sides is steeper than 2 in 100, up or down. Exactly 2 in 100 counts.
 - With `--skate`, a skier may skate on any step that only rises inside level squares or along their edges, if at all. Any other rise rules it out, however low or short. Gliding always meets the true ground.

@@ -9,7 +9,17 @@
     tmp/main examples/club-hill.txt --lesson sheet.svg  # also shows where each turn starts
     tmp/main examples/flat-start.txt --skate            # both skate across the flats
 
-It exits with 0 if a line was found, 1 if none was, 2 for a mistake in the input, and 3 if the output couldn't be written. The search gives up after three wide sweeps and can overlook a very narrow way through, so 1 doesn't mean that there is no line. A usual course takes two or three seconds, and the longest allowed takes a few minutes.
+It exits with 0 if a line was found, 1 if none was, 2 for a mistake in the input, and 3 if the output couldn't be written. A usual course takes two or three seconds, and the longest allowed takes a few minutes. Giving up takes a few times as long, and so does finding a line that's easy to overlook.
+
+## What the search can overlook
+
+The search follows a crowd of skiers down the hill, and can't keep them all. If none of the quick ones gets down, it tries twice more, and also keeps those with the most speed and height in hand and those who are furthest to each side. Then it gives up, so exit code 1 doesn't mean that there is no line. It can still overlook:
+
+- A way with little speed to spare, even if it has room at the poles. That's been seen on gentle, bumpy ground where the skis have to skid, with 40 cm to spare at each pole.
+- A way with only centimetres to spare at a pole or an edge, or one that needs a skid which all but stops the skier.
+- A narrow strip of good ground that's far to one side of the gates. The search looks less closely the further out it goes, and 50 m out it treats places that are several metres apart as much the same. A gate on that strip will lead it there.
+
+The line that it finds may not be the quickest. With a very wasteful skid it can be over 10% slower, so worse skis sometimes get a better time.
 
 ## Writing a course
 
@@ -65,7 +75,7 @@ These rules hold whenever the program gives an answer. They don't rule out the p
 **Times**
 - Each split is the clock's reading at its gate, in whole hundredths. No section time is negative, and the sections add up exactly to each split and to the finishing time.
 - If the aimer finishes, so does the planner, in no more time. That's because the planner can always take the aimer's line.
-- If no line is found, the run that's shown got at least as far as the aimer and each of the search's three wide sweeps. That doesn't prove that there is no line.
+- If no line is found, the run that's shown got at least as far as the aimer and each of the search's five sweeps. That doesn't prove that there is no line.
 
 **Skiing**
 
@@ -100,7 +110,7 @@ The rules above rely on these jobs, which are only tested:
 - Whether a step rises outside the level squares, against walking it in small parts with exact heights. Skating, against the plain model of a step on 3000 random terraces.
 - Straddles, against walking the whole track and measuring to the pole.
 - The aimer's line, by measuring square from it to the pole. That he doesn't straddle once he has come round to it is tested at angles up to the limit on heading, and on random courses with gates as little as a millimetre apart.
-- The search, against trying every sequence of turns on tiny courses, and against lines that are known to exist. It isn't sure to find the very quickest line, or a narrow way through.
+- The search, against trying every sequence of turns on tiny courses, and against lines that are known to exist: on bumpy slopes, on hills where only the high side has the speed to finish, and on skis that waste from 6 to 100% a degree.
 - Reading a course, and printing the table.
 - The picture. The scripts in test/ play the saved SVG on eleven courses, which between them end in a win and in every kind of miss, and judge it against the course and the printed table. They use a small viewer of their own, test/viewer.py, and not a browser.
   - test/skiers.py follows each skier's place, time, lean, skis, spray and track, and checks that he keeps clear of the poles and that the map and both cameras agree.
