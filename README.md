@@ -9,7 +9,7 @@
     tmp/main examples/club-hill.txt --lesson sheet.svg  # also shows where each turn starts
     tmp/main examples/flat-start.txt --skate            # both skate across the flats
 
-It exits with 0 if a line was found, 1 if none was, 2 for a mistake in the input, and 3 if the output couldn't be written. A usual course takes two or three seconds, and the longest allowed takes a few minutes. Giving up takes a few times as long, and so does finding a line that's easy to overlook.
+It exits with 0 if a line was found, 1 if none was, 2 for a mistake in the input, and 3 if the output couldn't be written. A usual course takes two or three seconds, and the longest allowed takes a few minutes. Giving up takes a few times as long, and so does finding a line that's easy to overlook. On the longest course, that can be ten minutes and 650 MB.
 
 ## What the search can overlook
 
