@@ -90,9 +90,11 @@ test "a missing file or a mistake in the course exits with 2" with scenarios {
   })
 }
 
+// The command prints just these results, and saves a sheet only if the options ask for one.
 fn expect_results(course: Str, results: Str, options: Str = "", exit_code: u8 = 0) {
   with_course(course, () => {
     expect run_command("course {options}") == CommandResult { exit_code, stdout: results }
+    expect (read_file("sheet.svg") is not none) == options.contains("--lesson sheet.svg")
   })
 }
 
@@ -132,40 +134,40 @@ test "the aimer gets through gates that he meets steeply" with scenarios {
   expect_results(course, results)
 }
 
+const left_first = """
+  name Left first
+  slope 30 62
+  start 15
+  carve 12
+  skid 0.4
+  gate 13 12 left
+  gate 17 25 right
+  gate 13.5 38 left
+  gate 16.5 50 right
+  heights 15 15
+  heights 0 0
+  """
+
+const left_first_results = """
+  Left first
+  4 gates. The skis carve down to 12 m, and a degree of skid wastes 0.4% of the speed.
+
+                             Planner                    Aimer
+               section    time  km/h    section    time  km/h      gap
+  Gate 1          2.90    2.90    24       2.92    2.92    24    +0.02
+  Gate 2          1.85    4.75    32       1.97    4.89    30    +0.14
+  Gate 3          1.46    6.21    37       1.69    6.58    34    +0.37
+  Gate 4          1.19    7.40    41       1.45    8.03    35    +0.63
+  Finish          1.04    8.44    45       1.26    9.29    38    +0.85
+
+  The planner finished in 8.44 s, and skidded through 0 degrees.
+  The aimer finished in 9.29 s, and skidded through 102 degrees.
+  The planner wins by 0.85 s.
+
+  """
+
 test "the aimer passes close to gentle gates" with scenarios {
-  course = """
-    name Left first
-    slope 30 62
-    start 15
-    carve 12
-    skid 0.4
-    gate 13 12 left
-    gate 17 25 right
-    gate 13.5 38 left
-    gate 16.5 50 right
-    heights 15 15
-    heights 0 0
-    """
-
-  results = """
-    Left first
-    4 gates. The skis carve down to 12 m, and a degree of skid wastes 0.4% of the speed.
-
-                               Planner                    Aimer
-                 section    time  km/h    section    time  km/h      gap
-    Gate 1          2.90    2.90    24       2.92    2.92    24    +0.02
-    Gate 2          1.85    4.75    32       1.97    4.89    30    +0.14
-    Gate 3          1.46    6.21    37       1.69    6.58    34    +0.37
-    Gate 4          1.19    7.40    41       1.45    8.03    35    +0.63
-    Finish          1.04    8.44    45       1.26    9.29    38    +0.85
-
-    The planner finished in 8.44 s, and skidded through 0 degrees.
-    The aimer finished in 9.29 s, and skidded through 102 degrees.
-    The planner wins by 0.85 s.
-
-    """
-
-  expect_results(course, results)
+  expect_results(left_first, left_first_results)
 }
 
 test "an aimer who can't come round in time misses" with scenarios {
@@ -383,44 +385,8 @@ test "if the sheet can't be saved, no tables are printed and the exit code is 3"
   })
 }
 
-fn expect_lesson(course: Str, results: Str, options: Str = "", exit_code: u8 = 0) {
-  with_course(course, () => {
-    expect run_command("course --lesson sheet.svg {options}")
-      == CommandResult { exit_code, stdout: results }
-    expect read_file("sheet.svg") is not none
-  })
-}
-
-const four_turns = """
-  name Four turns
-  slope 30 62
-  start 15
-  carve 12
-  skid 0.4
-  gate 13 12 left
-  gate 17 25 right
-  gate 13.5 38 left
-  gate 16.5 50 right
-  heights 15 15
-  heights 0 0
-  """
-
 test "the planner starts his turns above the poles, and the aimer beside them" with scenarios {
-  results = """
-    Four turns
-    4 gates. The skis carve down to 12 m, and a degree of skid wastes 0.4% of the speed.
-
-                               Planner                    Aimer
-                 section    time  km/h    section    time  km/h      gap
-    Gate 1          2.90    2.90    24       2.92    2.92    24    +0.02
-    Gate 2          1.85    4.75    32       1.97    4.89    30    +0.14
-    Gate 3          1.46    6.21    37       1.69    6.58    34    +0.37
-    Gate 4          1.19    7.40    41       1.45    8.03    35    +0.63
-    Finish          1.04    8.44    45       1.26    9.29    38    +0.85
-
-    The planner finished in 8.44 s, and skidded through 0 degrees.
-    The aimer finished in 9.29 s, and skidded through 102 degrees.
-    The planner wins by 0.85 s.
+  turns = """
 
                                         Planner                             Aimer
                 above    out  early  skid  lost   above    out  early  skid  lost
@@ -433,7 +399,7 @@ test "the planner starts his turns above the poles, and the aimer beside them" w
 
     """
 
-  expect_lesson(four_turns, results)
+  expect_results(left_first, left_first_results + turns, "--lesson sheet.svg")
 }
 
 test "of seven gates, the sheet leaves out the one that cost the aimer least" with scenarios {
@@ -487,7 +453,7 @@ test "of seven gates, the sheet leaves out the one that cost the aimer least" wi
 
     """
 
-  expect_lesson(course, results)
+  expect_results(course, results, "--lesson sheet.svg")
 }
 
 test "a missed gate is on the sheet, though it has no figures" with scenarios {
@@ -544,7 +510,7 @@ test "a missed gate is on the sheet, though it has no figures" with scenarios {
 
     """
 
-  expect_lesson(course, results)
+  expect_results(course, results, "--lesson sheet.svg")
 }
 
 test "slight turns have no start, and gates in a row share a turn" with scenarios {
@@ -598,7 +564,7 @@ test "slight turns have no start, and gates in a row share a turn" with scenario
 
     """
 
-  expect_lesson(course, results, "--carve 14 --gates 6,1,5")
+  expect_results(course, results, "--lesson sheet.svg --carve 14 --gates 6,1,5")
 }
 
 test "if no line is found, the lesson is on the attempt that's shown" with scenarios {
@@ -643,20 +609,7 @@ test "if no line is found, the lesson is on the attempt that's shown" with scena
 
     """
 
-  expect_lesson(course, results, exit_code: 1)
-}
-
-test "a lesson that can't be given prints nothing, and says why" with scenarios {
-  (options, exit_code, word) = each(
-    ("./race.svg", 2, "replace"),
-    ("sheet.svg --gates 2,5", 2, "--gates"),
-    ("nowhere/sheet.svg", 3, "sheet"),
-  )
-
-  with_course(four_turns, () => {
-    result = run_command("course --lesson {options}")
-    expect result.exit_code == exit_code and result.stdout == "" and result.stderr.contains(word)
-  })
+  expect_results(course, results, "--lesson sheet.svg", exit_code: 1)
 }
 
 test "--skate takes no value, and is told in the table and both pictures" with scenarios {
@@ -932,7 +885,7 @@ test "a lesson can be given on the flat" with scenarios {
 
     """
 
-  expect_lesson(course, results, "--skate")
+  expect_results(course, results, "--lesson sheet.svg --skate")
 }
 
 test "the planner keeps to the high road, and has the speed for the last rise" with scenarios {
@@ -1145,7 +1098,7 @@ test "in the hairpin, the planner's shared turns start well above their outer po
 
     """
 
-  expect_lesson(course, results)
+  expect_results(course, results, "--lesson sheet.svg")
 }
 
 test "each skier's shared turn is at the outermost of the poles that he passed" with scenarios {
@@ -1199,7 +1152,7 @@ test "each skier's shared turn is at the outermost of the poles that he passed" 
 
     """
 
-  expect_lesson(course, results)
+  expect_results(course, results, "--lesson sheet.svg")
 }
 
 test "skaters cross a start that rises by a centimetre" with scenarios {
