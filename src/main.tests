@@ -16,6 +16,7 @@ pub fn expect_results(course: Str, results: Str, options: Str = "", exit_code: u
   })
 }
 
+// The command only complains. It saves nothing, and leaves the course as it was.
 fn expect_refusal(arguments: Str, message: Str) {
   before = read_file("course")
   expect run_command("course {arguments}")
@@ -29,6 +30,41 @@ fn expect_refusal(arguments: Str, message: Str) {
 test "both runs are timed" with scenarios {
   with_course(short, () => {
     expect run_command("course") == CommandResult { stdout: short_results }
+  })
+}
+
+test "a course may have CR LF, comments, and no name or start" with scenarios {
+  course = """
+    # No name or start is given.
+    slope 12 24
+    carve 8   # junior skis
+    skid 0.6
+
+    gate 11 8 right
+    gate 8 18 left
+    heights 8 8
+    heights 0 0
+    """
+
+  results = """
+    Slalom
+    2 gates. The skis carve down to 8 m, and a degree of skid wastes 0.6% of the speed.
+
+                               Planner                    Aimer
+                 section    time  km/h    section    time  km/h      gap
+    Gate 1          2.38    2.38    22       2.44    2.44    23    +0.06
+    Gate 2          1.51    3.89    32     missed       -     -
+    Finish          0.68    4.57    37          -       -     -
+
+    The planner finished in 4.57 s, and skidded through 20 degrees.
+    The aimer missed gate 2: left the slope.
+    Only the planner finishes.
+
+    """
+
+  with_course(course.replace("\n", "\r\n") + "\r\n", () => {
+    expect run_command("course -o edge.svg") == CommandResult { stdout: results }
+    expect read_file("edge.svg") is not none and read_file("race.svg") is none
   })
 }
 
@@ -81,6 +117,24 @@ test "a missing file or a mistake in the course exits with 2" with scenarios {
   })
 }
 
+test "two gates can't be at one level, and a line's number counts comments" with scenarios {
+  course = """
+    # Two gates at one level.
+
+    slope 16 30
+    carve 8
+    skid 0.6
+    gate 10 10 right
+    gate 6.5 10 left
+    heights 8 8
+    heights 0 0
+    """
+
+  with_course(course, () => {
+    expect_refusal("", "line 7: a gate must be further down than the one before it")
+  })
+}
+
 test "a gate needs half a metre of slope, though the aimer needs less" with scenarios {
   course = """
     name By the fence
@@ -130,9 +184,7 @@ test "the picture is saved as race.svg, or where the coach asks" with scenarios 
 
 test "the picture never replaces the course, and a failed save exits with 3" with scenarios {
   with_course(short, () => {
-    expect run_command("course -o ./course")
-      == CommandResult { exit_code: 2, stderr: "gateline: the picture would replace the course\n" }
-    expect read_file("course") == short
+    expect_refusal("-o ./course", "the picture would replace the course")
     expect run_command("course -o nowhere/race.svg").exit_code == 3
   })
 }

@@ -180,3 +180,36 @@ test "a very wasteful skid stops the aimer dead" with scenarios {
 
   expect_results(course, results)
 }
+
+test "a skid of 4 can stop him too, even on a steep slope" with scenarios {
+  course = """
+    name Stopped on a steep slope
+    slope 40 50
+    carve 10
+    skid 4
+    gate 30 10 right
+    gate 12 20 left
+    gate 24 34 right
+    heights 20 20
+    heights 0 0
+    """
+
+  results = """
+    Stopped on a steep slope
+    3 gates. The skis carve down to 10 m, and a degree of skid wastes 4% of the speed.
+
+                               Planner                    Aimer
+                 section    time  km/h    section    time  km/h      gap
+    Gate 1          6.43    6.43     5       4.82    4.82    24    -1.61
+    Gate 2          5.19   11.62    18      12.25   17.07    13    +5.45
+    Gate 3          4.43   16.05    27     missed       -     -
+    Finish          2.00   18.05    43          -       -     -
+
+    The planner finished in 18.05 s, and skidded through 116 degrees.
+    The aimer missed gate 3: ran out of speed.
+    Only the planner finishes.
+
+    """
+
+  expect_results(course, results)
+}

@@ -156,6 +156,37 @@ test "skaters slow to 2 m/s on a long run-out, and no further" with scenarios {
   expect_results(course, results, "--skate")
 }
 
+test "skaters who skid on the flat pay for it" with scenarios {
+  course = """
+    name Skidding on the flat
+    slope 20 30
+    carve 10
+    skid 2
+    gate 13.4 10 right
+    gate 8 20 left
+    heights 0 0
+    heights 0 0
+    """
+
+  results = """
+    Skidding on the flat
+    2 gates. The skis carve down to 10 m, and a degree of skid wastes 2% of the speed. Both skiers may skate.
+
+                               Planner                    Aimer
+                 section    time  km/h    section    time  km/h      gap
+    Gate 1          5.43    5.43     7       5.51    5.51     7    +0.08
+    Gate 2          6.06   11.49     7       6.68   12.19     7    +0.70
+    Finish          5.04   16.53     7       5.43   17.62     7    +1.09
+
+    The planner finished in 16.53 s, and skidded through 19 degrees.
+    The aimer finished in 17.62 s, and skidded through 82 degrees.
+    The planner wins by 1.09 s.
+
+    """
+
+  expect_results(course, results, "--skate")
+}
+
 // Rises within level squares
 
 test "skaters cross a start that rises by a centimetre" with scenarios {
