@@ -4,7 +4,7 @@ import ./course { Course }
 import ./physics { Skier }
 import ./referee { Miss, Verdict }
 import ./search { Focus, Manner, Resolution }
-import ./slope { Distance, metre }
+import ./slope { metre }
 import ./track { Track }
 
 pub data Run { track: Track, verdict: Verdict }
@@ -25,12 +25,23 @@ pub fn Race.gap(self, number: Size) -> Int? {
 // The resolution of the usual sweeps. It leaves room for the finest wide one.
 pub type Effort = Int where 2 <= it <= 40
 
-// Each wide sweep is only made if those before it found no way down. A coarse one can overlook a
-// narrow way through, so they get finer before a course is given up. Spreads are in millimetres.
-const wide_sweeps = [(3 * metre, 1), (metre, 2), (5 * metre, 3)]
+// A sweep of the whole slope. It looks most closely within `spread` millimetres of the gates, and
+// its resolution is `fineness` times the effort.
+data WideSweep { manner: Manner, spread: Int, fineness: Int, tie_goes_to: Contender }
 
-// These dogged sweeps are the last resort, and are only made while nobody has finished.
-const last_sweeps = [(5 * metre, 2), (15 * metre, 3)]
+// A run that's just been found challenges the best so far.
+type Contender = holder | challenger
+
+// These are made in order, until one finds a way down. A coarse one can overlook a narrow way
+// through, so the brisk ones get finer. The dogged ones are the last resort, and their attempts are
+// only shown if they get further than all before them.
+const wide_sweeps = [
+  WideSweep { manner: :brisk, spread: 3 * metre, fineness: 1, tie_goes_to: :challenger },
+  WideSweep { manner: :brisk, spread: metre, fineness: 2, tie_goes_to: :challenger },
+  WideSweep { manner: :brisk, spread: 5 * metre, fineness: 3, tie_goes_to: :challenger },
+  WideSweep { manner: :dogged, spread: 5 * metre, fineness: 2, tie_goes_to: :holder },
+  WideSweep { manner: :dogged, spread: 15 * metre, fineness: 3, tie_goes_to: :holder },
+]
 
 // These sweeps polish the best line, each more closely than the last.
 const close_spreads = [2000, 1200, 800, 400, 200, 100, 50]
@@ -57,44 +68,30 @@ pub fn hold(course: Course, effort: Effort = 32) -> Race {
   // If no line is found, neither the simple skier nor any wide sweep got further than the planner.
   claim if result.planner.verdict.outcome is :missed(_) {
     gets_as_far(course, result.planner, result.aimer) and every sweep in wide_sweeps {
-      gets_as_far(course, result.planner, wide_attempt(course, sweep, effort, :brisk))
-    }
-  }
-
-  // Nor did any of the last sweeps.
-  claim if result.planner.verdict.outcome is :missed(_) {
-    every sweep in last_sweeps {
-      gets_as_far(course, result.planner, wide_attempt(course, sweep, effort, :dogged))
+      gets_as_far(course, result.planner, sweep.attempt(course, effort))
     }
   }
 
   simple = judged(course, aimer.ski(course))
-  var best = simple
+  var best = simple, manner = Manner.brisk
   for sweep in wide_sweeps {
     // This spares the proof a long search.
     invariant if best.verdict.outcome is :missed(_) { gets_as_far(course, best, simple) }
 
-    found = wide_attempt(course, sweep, effort, :brisk)
-    best = better_of(course, best, found)
+    // Even the aimer's line is a way down, and that's all that a dogged sweep looks for.
+    if sweep.manner == :dogged and best.verdict.outcome is :finished(_) { break }
+
+    found = sweep.attempt(course, effort)
+    best = better_of(course, best, found, sweep.tie_goes_to)
+    manner = sweep.manner
     if found.verdict.outcome is :finished(_) { break }
   }
 
-  // If it takes a dogged sweep to find a line, it takes dogged ones to polish it.
-  manner: Manner = if best.verdict.outcome is :finished(_) { :brisk } else { :dogged }
-  for sweep in last_sweeps {
-    // This spares the proof a long search too.
-    invariant if best.verdict.outcome is :missed(_) { gets_as_far(course, best, simple) }
-
-    if best.verdict.outcome is :finished(_) { break }
-
-    // This attempt is only shown if it gets further, so the best so far is the challenger.
-    best = better_of(course, wide_attempt(course, sweep, effort, :dogged), best)
-  }
-
+  // If it took a dogged sweep to find a line, it takes dogged ones to polish it.
   for spread in close_spreads {
     if best.verdict.outcome is :missed(_) { break }
     focus = search.around_track(best.track, spread)
-    best = better_of(course, best, attempt(course, focus, effort, manner))
+    best = better_of(course, best, attempt(course, focus, effort, manner), tie_goes_to: :challenger)
   }
 
   Race { planner: best, aimer: simple }
@@ -128,26 +125,25 @@ fn attempt(course: Course, focus: Focus, resolution: Resolution, manner: Manner)
   judged(course, search.sweep(course, focus, resolution, manner))
 }
 
-fn wide_attempt(course: Course, sweep: (Int, Int), effort: Effort, manner: Manner) -> Run {
-  (spread, fineness) = sweep
-  attempt(course, search.around_gates(course, spread), effort * fineness, manner)
+fn WideSweep.attempt(self, course: Course, effort: Effort) -> Run {
+  attempt(course, search.around_gates(course, @spread), effort * @fineness, @manner)
 }
 
-// A finish beats a miss, and of two misses, the one that got further wins. A tie goes to the
-// challenger.
-fn better_of(course: Course, take holder: Run, take challenger: Run) -> Run {
-  is_better = match (holder.verdict.outcome, challenger.verdict.outcome) {
-    (:finished(held), :finished(time)) => time <= held
-    (:finished(_), :missed(_)) => false
-    (:missed(_), :finished(_)) => true
-    (:missed(held), :missed(miss)) =>
-      progress(course, challenger, miss) >= progress(course, holder, held)
+fn better_of(
+  course: Course,
+  take holder: Run,
+  take challenger: Run,
+  tie_goes_to: Contender,
+) -> Run {
+  (held, offered) = (standing(course, holder), standing(course, challenger))
+  if offered > held or offered == held and tie_goes_to == :challenger { challenger } else { holder }
+}
+
+// A better run has a greater standing. First comes how many checkpoints it passed, and then how
+// soon it finished, or how far down it got toward the one that it missed.
+fn standing(course: Course, run: Run) -> (Int, Int) {
+  match run.verdict.outcome {
+    :finished(time) => (course.gates.size + 1, -time)
+    :missed(miss) => (miss.gate, min(run.track.end().y, course.checkpoint(miss.gate)))
   }
-
-  if is_better { challenger } else { holder }
-}
-
-// How many gates a run passed, and then how far down it got toward the checkpoint that it missed.
-fn progress(course: Course, run: Run, miss: Miss) -> (Size, Distance) {
-  (miss.gate, min(run.track.end().y, course.checkpoint(miss.gate)))
 }

@@ -142,17 +142,26 @@ test "of two runs that miss, the later miss is kept, and of two that stop, the l
   early = judged(course, track.ski(course, (_, _, _) => 0))
   late = judged(course, aimer.ski(course))
   expect early.verdict.splits.size == 0 and late.verdict.splits.size == 1
-  expect better_of(course, early, late) == late and better_of(course, late, early) == late
+  tie = each(Contender.all)
+  expect better_of(course, early, late, tie) == late and better_of(course, late, early, tie) == late
 
   flat = even_course(30, 0.0)
   swerved = judged(flat, track.ski(flat, (_, _, _) => 900_000))
   straight = judged(flat, aimer.ski(flat))
   expect swerved.track.end().y < straight.track.end().y
-  expect better_of(flat, swerved, straight) == straight
-  expect better_of(flat, straight, swerved) == straight
+  expect better_of(flat, swerved, straight, tie) == straight
+  expect better_of(flat, straight, swerved, tie) == straight
 }
 
-// The last sweep stops a metre short of the aimer here, and used to be shown all the same.
+test "of two runs that miss the same gate, the one that's given ties is kept" {
+  course = even_course(30, 8.0, [gate(30, 10, :right)])
+  straight = judged(course, track.ski(course, (_, _, _) => 0))
+  slanted = judged(course, track.ski(course, (_, _, _) => 100_000))
+  expect better_of(course, straight, slanted, tie_goes_to: :holder) == straight
+  expect better_of(course, straight, slanted, tie_goes_to: :challenger) == slanted
+}
+
+// One of the brisk sweeps stops a metre short of the aimer here, and mustn't be the one shown.
 test "when everyone stops on the last climb, the run that's shown got furthest up it" {
   heights = [
     64, 42, 47, 62, 56, 46, 20, 41, 49, 28, 15, 16, 19, 11, 38, 3, 29, 10, 12, 28, 45, 42, 40, 41,
