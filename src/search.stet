@@ -5,8 +5,8 @@
 // each merit that the sweep looks for. Nobody is dropped for being behind a skier who's somewhere
 // else, so one who gives up time to turn early is still there when it pays off.
 import ./aimer
-import ./course { Course, Gate, clearance }
-import ./physics { Descent, Heading, Skier, sideways }
+import ./course { Course, Gate, Skis, clearance }
+import ./physics { Descent, Skier, sideways }
 import ./referee
 import ./slope { in_metres, metre }
 import ./track { Stretch, Track }
@@ -14,15 +14,21 @@ import ./track { Stretch, Track }
 // How many positions, and how many headings, a sweep tells apart.
 pub type Resolution = Int where 2 <= it <= 128
 
-// Speed is worth the time that it would save over a horizon, which is in metres.
-const near_horizon = 8.0
-const far_horizon = 45.0
+// Speed is worth the time that it would save over a horizon. A slow skater soon gets back to the
+// push-off speed, but close by he may need his own to get over a rise.
+table Horizon | metres: F64 | skater_recovers: Bool {
+  near        | 8.0         | false
+  far         | 45.0        | true
+}
+
+// A way of judging a skier. Whoever is soonest for now may lack the energy for a run-out. The
+// leftmost and the rightmost are the first to get round a pole, or over to better ground.
+type Merit = soonest_to(Horizon) | most_energy | leftmost | rightmost
 
 // A brisk sweep only looks for time. A dogged one takes longer, and looks for any way down.
-// `merits` is how many ways it has of judging a skier.
-pub table Manner | merits: Size {
-  brisk          | 2
-  dogged         | 4
+pub table Manner | merits: [Merit] {
+  brisk          | [:soonest_to(:near), :soonest_to(:far)]
+  dogged         | [:soonest_to(:far), :most_energy, :leftmost, :rightmost]
 }
 
 // Where a sweep looks most closely after one step.
@@ -97,12 +103,16 @@ fn advance(course: Course, crowd: [Racer], stretch: Stretch, edit cells: Cells) 
   top = crowd[0].skier.y
   bottom = top + stretch.descent
   nearby = course.gates.filter(gate => top - clearance < gate.y < bottom + clearance)
-  turns = turns_to_try(course, stretch.descent)
+  limits = Limits.new(course.skis, stretch.descent)
+  usual = limits.usual_turns()
+  marked = cells.headings_to_try()
   for parent, racer in crowd {
     from = racer.skier
-    var wishes = turns.map(turn => from.heading + turn) + cells.headings_to_try()
+    var wishes = usual.map(turn => from.heading + turn) + marked
     if cells.manner == :dogged {
-      wishes += gentler_skids(course, from.heading, stretch.descent)
+      for size in limits.gentler_skids(physics.stopping_skid(course.skis, from.heading)) {
+        if not usual.has(size) { wishes.extend([from.heading + size, from.heading - size]) }
+      }
     }
 
     for wanted in wishes {
@@ -114,12 +124,18 @@ fn advance(course: Course, crowd: [Racer], stretch: Stretch, edit cells: Cells) 
   }
 }
 
+// How much one step can change a heading by carving, and how much more by skidding.
+data Limits { carved: Int, skidded: Int }
+
+fn Limits.new(skis: Skis, descent: Descent) -> Limits {
+  carved = physics.carving_limit(skis, descent)
+  Limits { carved, skidded: physics.turning_limit(skis, descent) - carved }
+}
+
 // Going straight, and to each side two carved turns and two skids.
-fn turns_to_try(course: Course, descent: Descent) -> List<Int> {
-  carved = physics.carving_limit(course.skis, descent)
-  skidded = physics.turning_limit(course.skis, descent) - carved
+fn Limits.usual_turns(self) -> List<Int> {
   var turns: List<Int> = [0]
-  for size in [carved / 2, carved, carved + skidded / 4, carved + skidded] {
+  for size in [@carved / 2, @carved, @carved + @skidded / 4, @carved + @skidded] {
     turns.push_unique(size)
     turns.push_unique(-size)
   }
@@ -127,19 +143,11 @@ fn turns_to_try(course: Course, descent: Descent) -> List<Int> {
   turns
 }
 
-// On wasteful skis, the usual skids stop a skier or leave him crawling. These headings come by
-// skids that are in proportion to the hardest that he can get through.
-fn gentler_skids(course: Course, from: Heading, descent: Descent) -> List<Int> {
-  carved = physics.carving_limit(course.skis, descent)
-  skidded = physics.turning_limit(course.skis, descent) - carved
-  hardest = min(physics.stopping_skid(course.skis, from) * 9 / 10, skidded)
-  var headings = List<Int>()
-  for size in [hardest / 4, hardest / 2, hardest] {
-    if size == skidded / 4 or size == skidded { continue }  // It's a usual one.
-    headings.extend([from + carved + size, from - carved - size])
-  }
-
-  headings
+// On wasteful skis, the usual skids stop a skier or leave him crawling. These are the sizes of
+// turns whose skids are in proportion to the hardest that he can get through.
+fn Limits.gentler_skids(self, stopping_skid: Int) -> [Int; 3] {
+  hardest = min(stopping_skid * 9 / 10, @skidded)
+  [@carved + hardest / 4, @carved + hardest / 2, @carved + hardest]
 }
 
 // The first to finish, or else whoever is best placed for the gate that stopped them all.
@@ -164,7 +172,7 @@ type Cells { mark: Mark, spread: Mark, resolution: Resolution, manner: Manner, s
 data Slot { racer: Racer, cost: F64 }
 
 fn Cells.new(mark: Mark, spread: Mark, resolution: Resolution, manner: Manner) -> Cells {
-  slots = List<Slot?>.filled(resolution * resolution * manner.merits, none)
+  slots = List<Slot?>.filled(resolution * resolution * manner.merits.size, none)
   Cells { mark, spread, resolution, manner, slots }
 }
 
@@ -179,29 +187,37 @@ fn Cells.offer(edit self, course: Course, racer: Racer) {
   across = band(skier.x - @mark.x, @spread.x, @resolution)
   turned = band(skier.heading - @mark.heading, @spread.heading, @resolution)
   cell = across * @resolution + turned
-  afar = seconds_to(far_horizon, course, skier)
-  match @manner {
-    :brisk => @keep_best(cell, racer, [seconds_to(near_horizon, course, skier), afar])
 
-    // Whoever is quick for now may lack the height for a run-out. The leftmost and the rightmost
-    // are the first to get round a pole, or over to better ground.
-    :dogged => @keep_best(cell, racer, [afar, -energy(course, skier), F64(skier.x), -F64(skier.x)])
+  // With the manner spelled out, its merits are known to the compiler, which saves up to a tenth.
+  match @manner {
+    :brisk => @keep_best(course, cell, racer, Manner.brisk.merits)
+    :dogged => @keep_best(course, cell, racer, Manner.dogged.merits)
   }
 }
 
-// There's a cost for each merit, and the lowest takes that slot of the cell.
-inline fn Cells.keep_best(edit self, cell: Size, racer: Racer, costs: [F64]) {
-  for merit, cost in costs {
-    edit slot = @slots[cell * costs.size + merit]
+inline fn Cells.keep_best(edit self, course: Course, cell: Size, racer: Racer, merits: [Merit]) {
+  for i, merit in merits {
+    cost = merit.cost(course, racer.skier)
+    edit slot = @slots[cell * merits.size + i]
     if slot is some(held) and held.cost <= cost { continue }
     slot = Slot { racer, cost }
   }
 }
 
+// The skier with the lowest cost is the best.
+inline fn Merit.cost(self, course: Course, skier: Skier) -> F64 {
+  match self {
+    :soonest_to(horizon) => seconds_to(horizon, course, skier)
+    :most_energy => -energy(course, skier)
+    :leftmost => F64(skier.x)
+    :rightmost => -F64(skier.x)
+  }
+}
+
 // The clock's likely reading when a skier gets to a horizon, or to the finish if that's nearer.
-fn seconds_to(horizon: F64, course: Course, skier: Skier) -> F64 {
+fn seconds_to(horizon: Horizon, course: Course, skier: Skier) -> F64 {
   remaining = in_metres(course.slope.length - skier.y)
-  F64(skier.time) / 1e6 + min(horizon, remaining) / pace(skier, horizon, course.may_skate)
+  F64(skier.time) / 1e6 + min(horizon.metres, remaining) / pace(skier, horizon, course.may_skate)
 }
 
 // The height in metres that a skier could climb to, if nothing slowed him.
@@ -210,10 +226,9 @@ fn energy(course: Course, skier: Skier) -> F64 {
   course.slope.height(skier.x, skier.y) + speed * speed / (2.0 * physics.gravity)
 }
 
-// The metres a second that a skier is reckoned to keep up as far as a horizon. A slow skater soon
-// gets back to the push-off speed, but close by he may need his own to get over a rise.
-fn pace(skier: Skier, horizon: F64, may_skate: Bool) -> F64 {
-  recovers = may_skate and horizon == far_horizon and skier.speed < physics.push_off
+// The metres a second that a skier is reckoned to keep up as far as a horizon.
+fn pace(skier: Skier, horizon: Horizon, may_skate: Bool) -> F64 {
+  recovers = may_skate and horizon.skater_recovers and skier.speed < physics.push_off
   if recovers { F64(physics.push_off) / 1e6 } else { skier.metres_a_second() }
 }
 

@@ -11,7 +11,7 @@ fn quickest_by_trying_all(course: Course, skier: Skier) -> Int? {
   if skier.y == course.slope.length { return skier.time }
   [-333_333, -100_000, 0, 100_000, 333_333]
     .filter_map(turn => {
-      heading = try Heading.of(skier.heading + turn)
+      heading = try physics.Heading.of(skier.heading + turn)
       :moved(next) = physics.step(course, skier, heading, metre) else return none
       if course.gates.any(each => physics.comes_within(skier, next, each.pole(), 200)) {
         return none
