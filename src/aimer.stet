@@ -25,7 +25,7 @@ pub fn aim(course: Course, stretch: Stretch, skier: Skier) -> Heading {
 fn heading_past(gate: Gate, skier: Skier) -> Heading {
   (across, down) = (F64(gate.x - skier.x), F64(gate.y - skier.y))
   allowance = min(berth / F64.hypot(across, down), 1.0).asin()
-  angle = across.atan2(down) + if gate.side == :right { allowance } else { -allowance }
+  angle = across.atan2(down) + F64(gate.side.sign) * allowance
 
   // Up the hill the sine falls again, so the angle is limited before the heading is.
   sine = angle.clamp(-pi / 2.0, pi / 2.0).sin()

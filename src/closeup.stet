@@ -168,10 +168,11 @@ fn around(at: Point, reach: F64) -> Area {
 
 // What lies from `near` to `far` on a pole's closed side, and within `reach` of its level.
 fn beside(gate: Gate, pole: Point, near: F64, far: F64, reach: F64) -> Area {
-  (left, right) = if gate.side == :left { (near, far) } else { (-far, -near) }
+  away = F64(-gate.side.sign)
+  (one, other) = (pole.x + near * away, pole.x + far * away)
   Area {
-    low: Point { x: pole.x + left, y: pole.y - reach },
-    high: Point { x: pole.x + right, y: pole.y + reach },
+    low: Point { x: min(one, other), y: pole.y - reach },
+    high: Point { x: max(one, other), y: pole.y + reach },
   }
 }
 
@@ -240,7 +241,7 @@ fn flag_length(gate: Size) -> F64 { 4.2 + 1.9 * F64("{gate + 1}".size) }
 
 // As in the animation, the flag hangs on the closed side.
 fn flag(gate: Gate, position: Size, pole: Point) -> Html {
-  away = if gate.side == :left { 1.0 } else { -1.0 }
+  away = F64(-gate.side.sign)
   (near, far) = (3.0 * away, flag_length(position) * away)
   """
     <g transform="translate({pole.written()})">

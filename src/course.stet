@@ -8,8 +8,11 @@ pub const clearance = 200
 // looks around it.
 pub const opening_room = 500
 
-// As seen from the finish, looking up the hill.
-pub type Side = left | right
+// As seen from the finish, looking up the hill. `sign` is that of a move or a heading toward it.
+pub table Side | sign: Int {
+  left         | -1
+  right        | 1
+}
 
 // A turning pole, and the side to pass it on.
 pub data Gate { x: Distance, y: Distance, side: Side }
@@ -17,19 +20,9 @@ pub data Gate { x: Distance, y: Distance, side: Side }
 pub fn Gate.pole(self) -> Place { Place { x: @x, y: @y } }
 
 // Returns how far `x` is from the pole, which is negative on the wrong side.
-pub fn Gate.room(self, x: Distance) -> Int {
-  match @side {
-    :left => @x - x
-    :right => x - @x
-  }
-}
+pub fn Gate.room(self, x: Distance) -> Int { @side.sign * (x - @x) }
 
-pub fn Gate.opening(self) -> Int {
-  match @side {
-    :left => @x - opening_room
-    :right => @x + opening_room
-  }
-}
+pub fn Gate.opening(self) -> Int { @x + @side.sign * opening_room }
 
 pub type Radius = Int where metre <= it <= 1000 * metre
 

@@ -25,7 +25,7 @@ pub fn course_markers(course: Course) -> Html {
 // The flag hangs on the side that's closed, so the skier passes the bare side of the pole.
 fn pole(number: Size, gate: Gate) -> Html {
   color = if number % 2 == 0 { "#d92d20" } else { "#1d4ed8" }
-  away = if gate.side == :left { 1.0 } else { -1.0 }
+  away = F64(-gate.side.sign)
   """
     <g transform="translate({in_metres(gate.x)} {in_metres(gate.y)})" fill="{color}">
     <path d="M0 0l1.3 .9" stroke="#1d2939" stroke-opacity=".15" stroke-width=".14"/>

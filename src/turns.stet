@@ -157,9 +157,7 @@ fn last_point_by(track: Track, level: Distance) -> Size {
 }
 
 // A skier's heading in degrees, which is positive toward the gate's open side.
-fn openness(gate: Gate, skier: Skier) -> F64 {
-  physics.degrees(if gate.side == :right { skier.heading } else { -skier.heading })
-}
+fn openness(gate: Gate, skier: Skier) -> F64 { physics.degrees(gate.side.sign * skier.heading) }
 
 data Start { point: Size, widest: F64 }
 
