@@ -72,15 +72,20 @@ pub fn describe_run(course: Course, run: Run) -> Text {
 }
 
 pub fn describe_miss(course: Course, miss: Miss) -> Text {
-  target = if miss.gate < course.gates.size { "gate {miss.gate + 1}" } else { "the finish" }
-  reason = match miss.fault {
+  "missed {target_of(course, miss)}: {reason_for(miss)}"
+}
+
+pub fn target_of(course: Course, miss: Miss) -> Text {
+  if miss.gate < course.gates.size { "gate {miss.gate + 1}" } else { "the finish" }
+}
+
+pub fn reason_for(miss: Miss) -> Str {
+  match miss.fault {
     :wrong_side => "wrong side of the pole"
     :straddled => "straddled the pole"
     :halted(:stopped) => "ran out of speed"
     :halted(:left_slope) => "left the slope"
   }
-
-  "missed {target}: {reason}"
 }
 
 pub fn conclusion(race: Race) -> Text {

@@ -125,9 +125,8 @@ fn Sheet.remarks(self, role: Role, gate: Size) -> Html {
     :turn(turn) if turn.onset is none => ("turns by less", "than 5 degrees.")
     :same(leader) => ("shares the turn", "that's given at gate {leader + 1}.")
     :missed => {
-      miss = report.describe_run(@course, role.run(@race))
-      (what, why) = miss.cut_text(": ")
-      ("{what}:", "{why else panic("a miss has a reason")}.")
+      :missed(miss) = role.run(@race).verdict.outcome else panic("he missed this gate")
+      ("missed {report.target_of(@course, miss)}:", "{report.reason_for(miss)}.")
     }
     :after_miss => ("has no turn here,", "after his earlier miss.")
     :turn(_) => return ""
