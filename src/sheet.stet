@@ -1,6 +1,7 @@
 // Lays out the lesson on one upright A4 page. The units are millimetres on the paper.
 import markup
 import ./closeup
+import ./closeup/marks
 import ./course { Course }
 import ./lesson { Column, Lesson }
 import ./race { Race }
@@ -62,7 +63,7 @@ fn heading(name: Str) -> Html {
 fn Sheet.result(self, role: Role) -> Html {
   """
     <g transform="translate({margin} {27.5 + 5.0 * F64(Int(role))})">
-    {closeup.track_line(role, "M0 0 14 0")}{closeup.start_mark(role, Point { x: 7.0, y: 0.0 })}
+    {marks.track_line(role, "M0 0 14 0")}{marks.start_mark(role, Point { x: 7.0, y: 0.0 })}
     <text x="16" y="1" font-size="3.2">The {role.name} {report.describe_run(@course, role.run(@race))}.</text>
     </g>
     """
@@ -70,11 +71,11 @@ fn Sheet.result(self, role: Role) -> Html {
 
 fn key() -> Html {
   """
-    {Role.all.map(role => closeup.start_mark(role, Point { x: 1.5 + 4.5 * F64(Int(role)), y: 0.0 }))}
+    {Role.all.map(role => marks.start_mark(role, Point { x: 1.5 + 4.5 * F64(Int(role)), y: 0.0 }))}
     <text x="9" y="1">a turn starts</text>
-    {closeup.skid_band(:planner, "M34 0 37 0")}{closeup.skid_band(:aimer, "M41 0 44 0")}
+    {marks.skid_band(:planner, "M34 0 37 0")}{marks.skid_band(:aimer, "M41 0 44 0")}
     <text x="47" y="1">a skid</text>
-    {Role.all.map(role => closeup.miss_mark(role, Point { x: 64.0 + 4.5 * F64(Int(role)), y: 0.0 }))}
+    {Role.all.map(role => marks.miss_mark(role, Point { x: 64.0 + 4.5 * F64(Int(role)), y: 0.0 }))}
     <text x="72" y="1">a miss</text>
     <text x="90" y="1">Uphill is at the top. A pole's number is on its closed side.</text>
     """
@@ -88,7 +89,7 @@ fn Sheet.panel(self, slot: Size) -> Html {
   """
     <g id="gate-{gate + 1}" transform="translate({left} {top})">
     <rect width="{panel_width}" height="{panel_height}" rx="2" fill="none" stroke="#000" stroke-width=".25"/>
-    <g class="map" transform="translate(3 3)">{view.draw(@course, @race, @lesson, gate)}</g>
+    <g class="map" transform="translate(3 3)">{closeup.draw(view, @course, @race, @lesson, gate)}</g>
     <text x="{words_left}" y="8" font-size="5" font-weight="700">{report.checkpoint_name(@course, gate)}</text>
     {Column.all.map(column => label(column))}
     {Role.all.map(role => @figures(role, gate))}

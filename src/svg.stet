@@ -7,6 +7,10 @@ pub fn number(value: F64, places: Int = 2) -> Text {
 
 pub fn Point.written(self) -> Text { "{number(@x)} {number(@y)}" }
 
+pub fn between(from: Point, to: Point, share: F64) -> Point {
+  Point { x: from.x + (to.x - from.x) * share, y: from.y + (to.y - from.y) * share }
+}
+
 // Path data for a line through the points.
 pub fn line_through(points: [Point]) -> Text {
   "M" + points.map(point => point.written()).join(" ")
