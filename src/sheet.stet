@@ -1,6 +1,6 @@
 // Lays out the lesson on one upright A4 page. The units are millimetres on the paper.
 import markup
-import ./closeup
+import ./closeup { Closeup }
 import ./closeup/marks
 import ./course { Course }
 import ./lesson { Column, Lesson }
@@ -85,11 +85,12 @@ fn Sheet.panel(self, slot: Size) -> Html {
   gate = @lesson.gates[slot]
   left = margin + F64(slot % 2) * (panel_width + gutter)
   top = panels_top + F64(slot / 2) * (panel_height + gutter)
-  view = closeup.frame(@course, @race, @lesson, gate)
+  map = Closeup { course: @course, race: @race, lesson: @lesson, index: gate }
+  view = map.frame()
   """
     <g id="gate-{gate + 1}" transform="translate({left} {top})">
     <rect width="{panel_width}" height="{panel_height}" rx="2" fill="none" stroke="#000" stroke-width=".25"/>
-    <g class="map" transform="translate(3 3)">{closeup.draw(view, @course, @race, @lesson, gate)}</g>
+    <g class="map" transform="translate(3 3)">{map.draw(view)}</g>
     <text x="{words_left}" y="8" font-size="5" font-weight="700">{report.checkpoint_name(@course, gate)}</text>
     {Column.all.map(column => label(column))}
     {Role.all.map(role => @figures(role, gate))}
