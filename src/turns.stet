@@ -31,51 +31,72 @@ pub fn measure(course: Course, run: Run) -> List<Entry> {
     skid_sum(result) == run.track.skidded_degrees(course.skis)
   }
 
-  // He has a turn at each gate that he passed, and none at or after the one that he missed.
+  // He has one turn for each row that he passed, and none at or after the gate that he missed.
   claim every i in 0..result.size { is_fitting(course, run.verdict.splits.size, i, result[i]) }
 
   passed = min(run.verdict.splits.size, course.gates.size)
-  totals = run.track.skid_totals(course.skis)
-  var entries = List<Entry>(), from = 0, row = Row { first: 0, outermost: 0, end: 0 }
-  for gate in 0..course.gates.size {
-    invariant skid_sum(entries) == totals[from]
-    invariant if gate > row.outermost and row.end == course.gates.size {
-      from == run.track.points.size - 1
+  rows = rows_of(course, passed)
+  turns = turns_at(course, run.track, rows)
+  var entries = List<Entry>()
+  for i, row in rows {
+    invariant entries.size == end_of(rows[..i])
+    invariant every j in 0..entries.size {
+      is_fitting(course, run.verdict.splits.size, j, entries[j])
     }
 
-    invariant entries.size == gate
-    invariant if gate == 0 or passed == 0 {
-      row.end == 0
-    } else {
-      row.first < min(gate, passed) <= row.end and is_row(course, passed, row)
-    }
+    invariant skid_sum(entries) == turns[..i].sum(turn => turn.skid)
 
-    if gate == row.end and gate < passed { row = row_from(course, gate, passed) }
-    if gate >= passed {
-      entries.push(if gate == passed { :missed } else { :after_miss })
-    } else if gate != row.outermost {
-      entries.push(:same(row.outermost))
-    } else {
-      reach = end_of_reach(course, run.track, row.end)
-      to = if row.end < passed {
-        start_of(course, run.track, row_from(course, row.end, passed)).point
-      } else {
-        reach
-      }
+    for gate in row.first..row.end {
+      invariant entries.size == gate
+      invariant every j in 0..gate { is_fitting(course, run.verdict.splits.size, j, entries[j]) }
+      invariant skid_sum(entries)
+        == turns[..i].sum(turn => turn.skid) + if gate > row.outermost { turns[i].skid } else { 0 }
 
-      entries.push(:turn(GateTurn {
-        onset: onset_at(course, run.track, row, reach),
-        from,
-        to,
-        skid: totals[to] - totals[from],
-        lost: speed_lost(course, run.track.points[from..to + 1]),
-      }))
-
-      from = to
+      entries.push(if gate == row.outermost { :turn(turns[i]) } else { :same(row.outermost) })
     }
   }
 
+  for gate in passed..course.gates.size {
+    invariant entries.size == gate
+    invariant every j in 0..gate { is_fitting(course, run.verdict.splits.size, j, entries[j]) }
+
+    entries.push(if gate == passed { :missed } else { :after_miss })
+  }
+
   entries
+}
+
+// Returns the turn of each row. Its skids run from its start to the next turn's. The first also
+// takes all before it, and the last runs to the end of its reach.
+fn turns_at(course: Course, track: Track, rows: [Row]) -> List<GateTurn> {
+  claim result.size == rows.size
+  claim if end_of(rows) == course.gates.size > 0 {
+    result.sum(turn => turn.skid) == track.skidded_degrees(course.skis)
+  }
+
+  starts = rows.map(row => start_of(course, track, row))
+  totals = track.skid_totals(course.skis)
+  var turns = List<GateTurn>(), from = 0
+  for i, row in rows {
+    invariant turns.sum(turn => turn.skid) == totals[from]
+    invariant if i == rows.size and end_of(rows) == course.gates.size > 0 {
+      from == track.points.size - 1
+    }
+
+    reach = end_of_reach(course, track, row.end)
+    to = starts.get(i + 1)?.point else reach
+    turns.push(GateTurn {
+      onset: onset_at(course.gates[row.outermost], track, starts[i], reach),
+      from,
+      to,
+      skid: totals[to] - totals[from],
+      lost: speed_lost(course, track.points[from..to + 1]),
+    })
+
+    from = to
+  }
+
+  turns
 }
 
 // A row's turn is given at its outermost pole, and the other gates that he passed name that one.
@@ -124,6 +145,33 @@ spec fn is_row(course: Course, passed: Int, row: Row) -> Bool {
     and is_outermost(course, passed, row.outermost)
 }
 
+spec fn end_of(rows: [Row]) -> Int { rows.last()?.end else 0 }
+
+// Divides the gates that a skier passed into rows.
+fn rows_of(course: Course, passed: Size) -> List<Row> {
+  proved require passed <= course.gates.size
+
+  claim every row in result { is_row(course, passed, row) }
+
+  // Each row begins where those before it end, and the last ends with the gates that he passed.
+  claim every i in 0..result.size { result[i].first == end_of(result[..i]) }
+  claim end_of(result) == passed
+
+  var rows = List<Row>(), first = 0
+  while first < passed {
+    invariant first == end_of(rows) and first <= passed
+    invariant first == 0
+      or first == passed
+      or course.gates[first - 1].side != course.gates[first].side
+
+    row = row_from(course, first, passed)
+    rows.push(row)
+    first = row.end
+  }
+
+  rows
+}
+
 fn row_from(course: Course, first: Size, passed: Size) -> Row {
   proved require first < passed <= course.gates.size
   proved require first == 0 or course.gates[first - 1].side != course.gates[first].side
@@ -159,6 +207,7 @@ fn last_point_by(track: Track, level: Distance) -> Size {
 // A skier's heading in degrees, which is positive toward the gate's open side.
 fn openness(gate: Gate, skier: Skier) -> F64 { physics.degrees(gate.side.sign * skier.heading) }
 
+// Where in the track a row's turn starts, and his widest heading on the way to its pole.
 data Start { point: Size, widest: F64 }
 
 fn start_of(course: Course, track: Track, row: Row) -> Start {
@@ -171,20 +220,19 @@ fn start_of(course: Course, track: Track, row: Row) -> Start {
   Start { point: top + last, widest }
 }
 
-fn onset_at(course: Course, track: Track, row: Row, reach: Size) -> Onset? {
-  gate = course.gates[row.outermost]
-  Start { point, widest } = start_of(course, track, row)
+fn onset_at(gate: Gate, track: Track, start: Start, reach: Size) -> Onset? {
   headings =
     track.points[last_point_by(track, gate.y)..reach + 1].map(skier => openness(gate, skier))
   final = headings.min() else panic("a turn's reach takes in its pole")
-  if widest - final < slightest_turn { return none }
+  size = start.widest - final
+  if size < slightest_turn { return none }
 
-  start = track.points[point]
-  done = (widest - headings[0]) / (widest - final)
+  skier = track.points[start.point]
+  done = (start.widest - headings[0]) / size
   Onset {
-    start,
-    above: nearest(gate.y - start.y, 100),
-    out: nearest(gate.room(start.x), 100),
+    start: skier,
+    above: nearest(gate.y - skier.y, 100),
+    out: nearest(gate.room(skier.x), 100),
     early: (100.0 * done).round().to_int() else panic("it's a share of the turn"),
   }
 }
