@@ -181,7 +181,9 @@ fn glide(slope: Slope, skier: Skier, turn: Turn, x: Distance) -> Glide {
 
 // Whether a skier skates on the step to a place, which would otherwise end at `speed`.
 fn skates(course: Course, skier: Skier, to: Place, speed: Speed) -> Bool {
-  course.may_skate and speed < push_off and not course.slope.climbs_between(skier.place(), to)
+  course.may_skate
+    and speed < push_off
+    and not course.slope.rises_outside_level_squares(skier.place(), to)
 }
 
 // The speed that a skated step ends at. If carving would end at the push-off speed too, a skid
@@ -222,7 +224,8 @@ pub spec fn is_halt(course: Course, skier: Skier, turn: Turn, halt: Halt) -> Boo
 pub spec fn is_charged_fairly(course: Course, before: Skier, after: Skier) -> Bool {
   turn = Turn { from: before.heading, to: after.heading, descent: after.y - before.y }
   glided = glide(course.slope, before, turn, after.x).speed
-  is_skatable = course.may_skate and not course.slope.climbs_between(before.place(), after.place())
+  is_skatable =
+    course.may_skate and not course.slope.rises_outside_level_squares(before.place(), after.place())
   carved = if is_skatable { max(glided, push_off) } else { glided }
   if is_tighter_than(turn, course.skis.carving_radius) {
     after.speed < carved
@@ -289,7 +292,7 @@ pub proof fn skating_is_limited(course: Course, skier: Skier, turn: Turn) {
       and skated != glided
       and skated is :moved(next) {
     next.speed <= 2_000_000
-      and not course.slope.climbs_between(skier.place(), next.place())
+      and not course.slope.rises_outside_level_squares(skier.place(), next.place())
       and (glided == :halted(:stopped)
         or glided is :moved(slow) and slow.speed < 2_000_000 and slow.place() == next.place())
   }
@@ -302,7 +305,7 @@ pub proof fn skating_keeps_up_speed(course: Course, skier: Skier, turn: Turn, to
   require (turn.to - turn.from).abs() <= turning_limit(course.skis, turn.descent)
   require to.x == skier.x + turn.drift(), to.y == skier.y + turn.descent
   require to.x <= course.slope.width, to.y <= course.slope.length, skier.x <= course.slope.width
-  require not course.slope.climbs_between(skier.place(), to)
+  require not course.slope.rises_outside_level_squares(skier.place(), to)
 
   claim if step(course, skier, turn.to, turn.descent) returns outcome
       and (not is_tighter_than(turn, course.skis.carving_radius)

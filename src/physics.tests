@@ -65,8 +65,8 @@ test "skis that can't carve a turn never leave it faster than skis that can" (
 }
 
 test "a skier stops on a climb, and can't go over the edge" {
-  climb = even_course(100, -30.0)
-  expect step(climb, at_start(climb), 0, metre) == :halted(:stopped)
+  uphill = even_course(100, -30.0)
+  expect step(uphill, at_start(uphill), 0, metre) == :halted(:stopped)
 
   course = even_course(100, 25.0)
   expect step(course, Skier { ..at_start(course), x: 0 }, -100_000, metre) == :halted(:left_slope)
@@ -75,7 +75,7 @@ test "a skier stops on a climb, and can't go over the edge" {
 // The rest is a plain model of the rules in NOTES.md, which shares no code with the physics. Its
 // units are metres, seconds and radians.
 
-// Each grid point counts for less with distance, and for nothing from a cell away.
+// Each grid point counts for less with distance, and for nothing from a square away.
 fn plain_height(ground: Slope, x: F64, y: F64) -> F64 {
   column = x * 1000.0 / F64(ground.width) * F64(ground.columns - 1)
   row = y * 1000.0 / F64(ground.length) * F64(ground.rows - 1)
@@ -160,7 +160,7 @@ test "on bumpy ground, each step of any line agrees with a plain model" (
   expect 0.99 * seconds < F64(points[16].time) / 1e6 < 1.01 * seconds + lost_in_skids
 }
 
-// Bumps of up to 60 cm, on a grid whose cells may be much smaller than a step.
+// Bumps of up to 60 cm, on a grid whose squares may be much smaller than a step.
 fn rough_course(edit rng: random.Rng) -> Course {
   (columns, rows) = (2 + rng.below(16), 2 + rng.below(8))
   heights = List.filled_by(columns * rows, _ => 0.6 * rng.float())
@@ -185,14 +185,14 @@ test "on rough ground, a skier has to climb all that lies between the ends of a 
       plain_height(rough.slope, x + F64(i) / 200.0 * angle.tan(), y + F64(i) / 200.0)
     })
 
-    // Both are in metres of height. Places are whole millimetres, so a climb is good to a few.
-    climb = (way.max() else panic("a way has heights")) - way[0]
+    // Both are in metres of height. Places are whole millimetres, so a rise is good to a few.
+    rise = (way.max() else panic("a way has heights")) - way[0]
     reach = skier.metres_a_second().powi(2) / (2.0 * 9.81)
     outcome = step(rough, skier, skier.heading, metre)
-    if climb > reach + 0.003 { expect outcome == :halted(:stopped) }
+    if rise > reach + 0.003 { expect outcome == :halted(:stopped) }
 
     // With speed to spare he gets over, and the climb takes its time.
-    if climb + 0.06 / angle.cos() < reach / 2.0 {
+    if rise + 0.06 / angle.cos() < reach / 2.0 {
       plain = plain_step(rough, skier, skier.heading, metre, 200)
       expect (moved(outcome).metres_a_second() / plain.speed).is_near(1.0, 0.01)
       expect (F64(moved(outcome).time) / 1e6 / plain.seconds).is_near(1.0, 0.03)
@@ -265,7 +265,7 @@ test "where carving would leave him above 2 m/s, even a hockey stop leaves a ska
   expect lost_to_skid(wasteful, skier, skidded) > 700_000
 }
 
-// Terraces with a few low bumps, on a grid whose cells may be much smaller than a step.
+// Terraces with a few low bumps, on a grid whose squares may be much smaller than a step.
 fn terraced_course(edit rng: random.Rng) -> Course {
   (columns, rows) = (2 + rng.below(8), 2 + rng.below(8))
   var heights = List<F64>(), level = 1_850_700
@@ -282,7 +282,7 @@ fn terraced_course(edit rng: random.Rng) -> Course {
   Course { ..even_course(2, 0.0), slope: ground, start: 6 * metre, skis }
 }
 
-// Whether a step climbs is tested against a model of its own, in slope.tests.
+// Whether a step rises outside the level squares has a model of its own, in slope.tests.
 test "on terraces, skating changes just the steps that the rules say, and as they say" {
   var rng = random.new(1), skated = 0, charged = 0, refused = 0
   for _ in 0..3000 {
@@ -302,7 +302,7 @@ test "on terraces, skating changes just the steps that the rules say, and as the
     outcome = step(skating(gliding), skier, heading, descent)
     end = moved(step(gliding, Skier { ..skier, speed: 9_000_000 }, heading, descent)).place()
     is_slow = speed_after(unaided) < 2.0
-    if not is_slow or gliding.slope.climbs_between(skier.place(), end) {
+    if not is_slow or gliding.slope.rises_outside_level_squares(skier.place(), end) {
       expect outcome == unaided
       if is_slow { refused += 1 }
       continue

@@ -216,7 +216,7 @@ test "the planner skates round a low mound that stops the aimer" {
   expect time_of(race.planner) < 1050
 }
 
-test "skating changes nothing on a hill that climbs by over 2 in 100, or one that's steep enough" {
+test "skating changes nothing on a hill that rises by over 2 in 100, or one that's steep enough" {
   course = even_course(30, each(-0.601, 8.0), [gate(22, 10, :right), gate(19, 20, :left)])
   expect hold(Course { ..course, may_skate: true }, 8) == hold(course, 8)
 }

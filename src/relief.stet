@@ -26,7 +26,7 @@ fn shading(slope: Slope) -> List<Html> {
 
 // The light comes from the top left, so ground is dark where it falls steeply or to the right.
 fn darkness(slope: Slope, x: Distance, y: Distance) -> F64 {
-  // Looking half of a grid cell each way smooths over the creases between cells.
+  // Looking half of a square each way smooths over the creases between squares.
   across = slope.width.ceil_div(2 * (slope.columns - 1))
   down = slope.length.ceil_div(2 * (slope.rows - 1))
   (left, right) = (max(x - across, 0), min(x + across, slope.width))

@@ -1,6 +1,8 @@
 // The ground: a rectangle on the map, with heights on an even grid.
 //
-// x runs from the left edge, as seen from the finish, and y runs down from the start.
+// x runs from the left edge, as seen from the finish, and y runs down from the start. Four
+// neighbouring grid points make a square, whatever its shape. A way rises wherever the ground goes
+// up along it, even within a square that counts as level.
 
 // Lengths are whole millimetres, so that the side of a pole that a skier is on is never in doubt.
 pub const metre = 1000
@@ -19,16 +21,16 @@ pub data Slope { width: Extent, length: Extent, columns: Size, rows: Size, heigh
 pub fn Slope.height(self, x: Distance, y: Distance) -> F64 {
   require x <= @width, y <= @length
 
-  @height_on_grid(in_cells(x, @width, @columns), in_cells(y, @length, @rows))
+  @height_on_grid(in_squares(x, @width, @columns), in_squares(y, @length, @rows))
 }
 
-// Returns a position in grid cells, so that it's whole on each grid line.
-fn in_cells(position: Distance, extent: Extent, points: Size) -> F64 {
+// Returns a position in squares, so that it's whole on each grid line.
+fn in_squares(position: Distance, extent: Extent, points: Size) -> F64 {
   F64(position * (points - 1)) / F64(extent)
 }
 
 fn Slope.height_on_grid(self, x: F64, y: F64) -> F64 {
-  // The far edges belong to the last cells.
+  // The far edges belong to the last squares.
   (column, row) = (x.to_int_clamped(0, @columns - 2), y.to_int_clamped(0, @rows - 2))
   (across, down) = (x - F64(column), y - F64(row))
   above = row * @columns + column
@@ -50,8 +52,8 @@ pub data Piece { share: F64, drop: F64 }
 pub fn Slope.follow(self, from: Place, to: Place, visit: fn(Piece)) {
   require from.x <= @width, to.x <= @width, from.y <= @length, to.y <= @length
 
-  var across = Axis.new(in_cells(from.x, @width, @columns), in_cells(to.x, @width, @columns))
-  var down = Axis.new(in_cells(from.y, @length, @rows), in_cells(to.y, @length, @rows))
+  var across = Axis.new(in_squares(from.x, @width, @columns), in_squares(to.x, @width, @columns))
+  var down = Axis.new(in_squares(from.y, @length, @rows), in_squares(to.y, @length, @rows))
   var done = 0.0, height = @height_on_grid(across.from, down.from)
   while done < 1.0 {
     end = min(min(across.next_line, down.next_line), 1.0)
@@ -67,7 +69,7 @@ pub fn Slope.follow(self, from: Place, to: Place, visit: fn(Piece)) {
   }
 }
 
-// Within a cell, the ground along a straight way is a parabola, whose middle is `bulge` above the
+// Within a square, the ground along a straight way is a parabola, whose middle is `bulge` above the
 // line between its ends. The pieces follow it to a millimetre, unless it bulges by over a metre.
 fn cut_arch(share: F64, drop: F64, bulge: F64, visit: fn(Piece)) {
   count = 1 + (bulge.abs() * 1000.0).sqrt().to_int_clamped(0, 31)
@@ -78,8 +80,8 @@ fn cut_arch(share: F64, drop: F64, bulge: F64, visit: fn(Piece)) {
   }
 }
 
-// A way's progress across or down the grid, in cells. `next_line` is the share of the way at which
-// it next meets a grid line, and is infinite if it runs along them.
+// A way's progress across or down the grid, in squares. `next_line` is the share of the way at
+// which it next meets a grid line, and is infinite if it runs along them.
 data Axis { from: F64, to: F64, next_line: F64 }
 
 fn Axis.new(from: F64, to: F64) -> Axis {
@@ -96,37 +98,44 @@ fn Axis.pass(edit self, share: F64) {
 // Whether the straight way to a place further down the map rises anywhere outside the level
 // squares. This works in whole numbers and not with `follow`, whose pieces can hide a slight rise,
 // and whose rounding can make one out of level ground.
-pub fn Slope.climbs_between(self, from: Place, to: Place) -> Bool {
+pub fn Slope.rises_outside_level_squares(self, from: Place, to: Place) -> Bool {
   require from.x <= @width, to.x <= @width, from.y < to.y <= @length
 
-  // Places are scaled so that each cell is as wide and as long as the whole slope.
+  way = @way_between(from, to)
+  @has_crossing(way, crossing => {
+    square = @square(crossing.column, crossing.row)
+    @rises_on(way, crossing, square) and not @is_on_the_level(way, crossing, square)
+  })
+}
+
+// A straight way down the map, from (x, y). It's scaled so that each square is as wide and as long
+// as the whole slope.
+data Way { x: Int, y: Int, across: Int, down: Int }
+
+fn Slope.way_between(self, from: Place, to: Place) -> Way {
   (x, y) = (from.x * (@columns - 1), from.y * (@rows - 1))
-  (across, down) = (to.x * (@columns - 1) - x, to.y * (@rows - 1) - y)
-  var column = if across < 0 { (x - 1) / @width } else { min(x / @width, @columns - 2) }
-  var row = y / @length
+  Way { x, y, across: to.x * (@columns - 1) - x, down: to.y * (@rows - 1) - y }
+}
 
-  // The way is counted in ticks, which are so short that it meets each grid line at a whole one.
-  ticks = max(across.abs(), 1) * down
-  var done = 0
+// The part of a way that's in one square. `x` and `y` are where the whole way begins, from that
+// square's top left corner. A way is counted in ticks, which are so short that it meets each grid
+// line at a whole one.
+data Crossing { column: Int, row: Int, x: Int, y: Int, first_tick: Int, last_tick: Int }
+
+// Walks a way square by square, until a crossing passes the test.
+fn Slope.has_crossing(self, way: Way, passes: fn(Crossing) -> Bool) -> Bool {
+  var column = if way.across < 0 { (way.x - 1) / @width } else { min(way.x / @width, @columns - 2) }
+  var row = way.y / @length, done = 0
+  ticks = max(way.across.abs(), 1) * way.down
   while done < ticks {
-    (left, top) = (column * @width, row * @length)
-    to_side = if across < 0 { x - left } else { left + @width - x }
-    at_side = if across == 0 { ticks } else { to_side * down }
-    at_bottom = (top + @length - y) * max(across.abs(), 1)
+    (x, y) = (way.x - column * @width, way.y - row * @length)
+    to_side = if way.across < 0 { x } else { @width - x }
+    at_side = if way.across == 0 { ticks } else { to_side * way.down }
+    at_bottom = (@length - y) * max(way.across.abs(), 1)
     end = min(min(at_side, at_bottom), ticks)
+    if passes(Crossing { column, row, x, y, first_tick: done, last_tick: end }) { return true }
 
-    // Within a cell the gradient changes evenly, so it's greatest at one end of the way across it.
-    cell = @cell(column, row)
-    at_first_tick = across * (cell.across * @length + cell.twist * (y - top))
-      + down * (cell.down * @width + cell.twist * (x - left))
-    each_tick = 2 * cell.twist * across.sign()
-    if at_first_tick + max(each_tick * done, each_tick * end) > 0 and not @is_level(cell) {
-      // A way that runs down a cell's left side is also on the edge of the cell beside it.
-      is_shared = across == 0 and x == left and column > 0
-      if not (is_shared and @is_level(@cell(column - 1, row))) { return true }
-    }
-
-    if end == at_side { column += across.sign() }
+    if end == at_side { column += way.across.sign() }
     if end == at_bottom { row += 1 }
     done = end
   }
@@ -134,21 +143,37 @@ pub fn Slope.climbs_between(self, from: Place, to: Place) -> Bool {
   false
 }
 
-// How many millimetres a cell rises along its top edge and down its left one, and how much more
-// it rises along its bottom edge than along its top.
-data Cell { across: i128, down: i128, twist: i128 }
+// Within a square the gradient changes evenly, so it's greatest at one end of a crossing.
+fn Slope.rises_on(self, way: Way, crossing: Crossing, square: Square) -> Bool {
+  at_tick_zero = way.across * (square.across * @length + square.twist * crossing.y)
+    + way.down * (square.down * @width + square.twist * crossing.x)
+  each_tick = 2 * square.twist * way.across.sign()
+  at_tick_zero + max(each_tick * crossing.first_tick, each_tick * crossing.last_tick) > 0
+}
 
-fn Slope.cell(self, column: Size, row: Size) -> Cell {
+// Whether a crossing is inside a level square or along its edge. One that runs down a grid line is
+// on the left edge of its own square, and on the right edge of the one beside it.
+fn Slope.is_on_the_level(self, way: Way, crossing: Crossing, square: Square) -> Bool {
+  if @is_level(square) { return true }
+  is_between_two = way.across == 0 and crossing.x == 0 and crossing.column > 0
+  is_between_two and @is_level(@square(crossing.column - 1, crossing.row))
+}
+
+// How many millimetres a square rises along its top edge and down its left one, and how much more
+// it rises along its bottom edge than along its top.
+data Square { across: i128, down: i128, twist: i128 }
+
+fn Slope.square(self, column: Size, row: Size) -> Square {
   above = row * @columns + column
   below = above + @columns
   (across, down) = (@rise(above, above + 1), @rise(above, below))
-  Cell { across, down, twist: @rise(below, below + 1) - across }
+  Square { across, down, twist: @rise(below, below + 1) - across }
 }
 
 // A square counts as level if none of its four sides is steeper than 2 in 100.
-fn Slope.is_level(self, cell: Cell) -> Bool {
-  across = max(cell.across.abs(), (cell.across + cell.twist).abs())
-  down = max(cell.down.abs(), (cell.down + cell.twist).abs())
+fn Slope.is_level(self, square: Square) -> Bool {
+  across = max(square.across.abs(), (square.across + square.twist).abs())
+  down = max(square.down.abs(), (square.down + square.twist).abs())
   100 * across * (@columns - 1) <= 2 * @width and 100 * down * (@rows - 1) <= 2 * @length
 }
 
@@ -170,16 +195,16 @@ test "heights are exact at the grid's points, and blended between them" {
   expect slope.height(15 * metre, 20 * metre) == 6.0
 }
 
-test "a way is cut at each grid line, and goes over a crest in the middle of a cell" {
+test "a way is cut at each grid line, and goes over a crest in the middle of a square" {
   heights: List<F64> = [0.0, 4.0, 0.0, 4.0, 0.0, 0.0]
   slope = Slope { width: 2 * metre, length: metre, columns: 3, rows: 2, heights }
-  var pieces = List<Piece>(), climb = 0.0
+  var pieces = List<Piece>(), risen = 0.0
   slope.follow(Place { x: 2 * metre, y: 0 }, Place { x: 0, y: 0 }, piece => pieces.push(piece))
   expect pieces == [Piece { share: 0.5, drop: -4.0 }, Piece { share: 0.5, drop: 4.0 }]
 
   slope.follow(Place { x: 0, y: 0 }, Place { x: metre, y: metre }, piece => {
-    climb += max(-piece.drop, 0.0)
+    risen += max(-piece.drop, 0.0)
   })
 
-  expect climb == 2.0
+  expect risen == 2.0
 }

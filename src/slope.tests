@@ -12,27 +12,30 @@ test "level ground doesn't rise, at any height or heading, and nor does a contou
   base = each(0, 1_850_700, -9_999_999, 9_990_001)
   level = ground(21_000, 30_710, 8, List.filled(24, base))
   for x in 0..=21_000 by 700 {
-    expect not level.climbs_between(at(x, 15_000), at(10_001, 15_999))
+    expect not level.rises_outside_level_squares(at(x, 15_000), at(10_001, 15_999))
   }
 
-  // This plane falls as much down the map as it climbs toward the right.
+  // This plane falls as much down the map as it rises toward the right.
   tilted = ground(7000, 7000, 8, List.filled_by(64, i => base + 333 * (i % 8 - i / 8)))
   for y in 0..6000 by 37 {
-    expect not tilted.climbs_between(at(y + 1, y), at(y + 1000, y + 999))
-    expect tilted.climbs_between(at(y, y), at(y + 1000, y + 999))
+    expect not tilted.rises_outside_level_squares(at(y + 1, y), at(y + 1000, y + 999))
+    expect tilted.rises_outside_level_squares(at(y, y), at(y + 1000, y + 999))
   }
 }
 
 test "a way that only touches the foot of a bank doesn't rise" {
   bank = ground(3000, 3000, 4, List.filled_by(16, i => if i % 4 == 3 or i >= 12 { 500 } else { 0 }))
-  expect not bank.climbs_between(at(each(1000, 2000), 1000), at(each(1000, 2000), 2000))
-  expect bank.climbs_between(at(2000, 1000), at(2001, 2000))
-  expect bank.climbs_between(at(2000, 1001), at(2000, 2001))
+  expect not bank.rises_outside_level_squares(
+    at(each(1000, 2000), 1000),
+    at(each(1000, 2000), 2000),
+  )
+  expect bank.rises_outside_level_squares(at(2000, 1000), at(2001, 2000))
+  expect bank.rises_outside_level_squares(at(2000, 1001), at(2000, 2001))
 }
 
 test "on a steep square the slightest rise counts, even if the way ends lower than it began" {
   longest = ground(metre, max_distance, 2, [9_999_999, 9_999_978, 10_000_000, 9_999_979])
-  expect longest.climbs_between(at(0, 0), at(0, 1))
+  expect longest.rises_outside_level_squares(at(0, 0), at(0, 1))
 
   // A lip that's 1 mm high and 2 mm long, in the middle of a step.
   lip = ground(metre, metre, 2, List.filled_by(2002, i => if i / 2 == 501 {
@@ -41,19 +44,19 @@ test "on a steep square the slightest rise counts, even if the way ends lower th
     1000 - i / 2
   }))
 
-  expect lip.climbs_between(at(0, 0), at(0, metre))
-  expect not lip.climbs_between(at(0, 501), at(0, metre))
+  expect lip.rises_outside_level_squares(at(0, 0), at(0, metre))
+  expect not lip.rises_outside_level_squares(at(0, 501), at(0, metre))
 
-  // Within one cell, the ground climbs for the first 2 mm of a diagonal and then falls.
+  // Within one square, the ground rises for the first 2 mm of a diagonal and then falls.
   crest = ground(metre, metre, 2, [0, 1, 1, -498])
-  expect crest.climbs_between(at(0, 0), at(metre, metre))
-  expect not crest.climbs_between(at(2, 2), at(metre, metre))
+  expect crest.rises_outside_level_squares(at(0, 0), at(metre, metre))
+  expect not crest.rises_outside_level_squares(at(2, 2), at(metre, metre))
 }
 
 const samples = 2000
 
 // The exact height, times a constant, after `sample` equal parts of a way. Each grid point counts
-// for less with distance, and for nothing from a cell away.
+// for less with distance, and for nothing from a square away.
 fn plain_height(slope: Slope, heights: [Int], from: Place, to: Place, sample: Int) -> i128 {
   x = (from.x * samples + (to.x - from.x) * sample) * (slope.columns - 1)
   y = (from.y * samples + (to.y - from.y) * sample) * (slope.rows - 1)
@@ -91,9 +94,9 @@ fn is_on_the_level(slope: Slope, heights: [Int], from: Place, to: Place, sample:
 
 // Places are on a coarse lattice, so that ways often follow grid lines and go through corners. With
 // heights in centimetres, many sides are just 2 in 100. In metres, only flat squares are level.
-test "on random ground, a way rises just if walking it ever goes up outside the level squares" {
+test "on random ground, a rise outside the level squares is found just if walking the way finds one" {
   unit = each(10, 1000)
-  var rng = random.new(1), rising = 0, excused = 0
+  var rng = random.new(1), outside = 0, inside = 0
   for _ in 0..2000 {
     (columns, rows, fall) = (2 + rng.below(4), 2 + rng.below(4), rng.below(4))
     heights =
@@ -102,16 +105,17 @@ test "on random ground, a way rises just if walking it ever goes up outside the 
     from = at(250 * rng.below(13), 250 * rng.below(5))
     to = at(250 * rng.below(13), from.y + 250 + 250 * rng.below(4))
     way = List.filled_by(samples + 1, sample => plain_height(slope, heights, from, to, sample))
-    ups = List.filled_by(samples, sample => sample).filter(sample => way[sample] < way[sample + 1])
-    goes_up = ups.any(up => {
-      not [up, up + 1].any(sample => is_on_the_level(slope, heights, from, to, sample))
+    rises =
+      List.filled_by(samples, sample => sample).filter(sample => way[sample] < way[sample + 1])
+    is_outside = rises.any(rise => {
+      not [rise, rise + 1].any(sample => is_on_the_level(slope, heights, from, to, sample))
     })
 
-    expect slope.climbs_between(from, to) == goes_up
-    if goes_up { rising += 1 } else if not ups.is_empty() { excused += 1 }
+    expect slope.rises_outside_level_squares(from, to) == is_outside
+    if is_outside { outside += 1 } else if not rises.is_empty() { inside += 1 }
   }
 
-  expect 500 < rising < 1500 and (unit == 1000 or excused > 150)
+  expect 500 < outside < 1500 and (unit == 1000 or inside > 150)
 }
 
 test "a rise along a grid line doesn't count if the square on either side of it is level" {
@@ -122,5 +126,5 @@ test "a rise along a grid line doesn't count if the square on either side of it 
   )
 
   slope = ground(2000, 1000, 3, heights)
-  expect slope.climbs_between(at(1000, 0), at(1000, 1000)) == not is_level
+  expect slope.rises_outside_level_squares(at(1000, 0), at(1000, 1000)) == not is_level
 }
