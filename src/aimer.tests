@@ -2,8 +2,7 @@ import random
 import ./course { Side, Skis }
 import ./physics { cosine, sine }
 import ./referee { Miss }
-import ./samples { even_course, gate }
-import ./slope { Slope, metre }
+import ./samples { course_on, even_course, gate, ground }
 
 // How far a skier's straight line passes from a pole, which is negative on the wrong side.
 fn room_on_line(pole: Gate, skier: Skier) -> F64 {
@@ -66,9 +65,8 @@ test "he takes no notice of the gate after next" {
 
 // It's so wide and steep that he can cross it at the limit on heading. The start is 100 m across.
 fn wide_course(gates: [Gate], carving_radius: Int) -> Course {
-  even = even_course(24, 24.0, gates)
-  slope = Slope { ..even.slope, width: 200 * metre }
-  Course { ..even, slope, start: 100 * metre, skis: Skis { carving_radius, waste: 1 } }
+  slope = ground(200 * metre, 24 * metre, 2, [24.0, 24.0, 0.0, 0.0])
+  Course { ..course_on(slope, gates), skis: Skis { carving_radius, waste: 1 } }
 }
 
 // Whether he was on his line at the end of a step, while this gate was his next and lay ahead.

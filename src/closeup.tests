@@ -1,4 +1,4 @@
-import ./samples { even_course, gate }
+import ./samples { aimer_trap, even_course, gate }
 
 fn map_of(course: Course, index: Size) -> Text {
   runs = race.hold(course, 8)
@@ -8,7 +8,7 @@ fn map_of(course: Course, index: Size) -> Text {
 }
 
 test "a start is marked only for a turn that has one, and a miss only at its gate" {
-  course = even_course(30, 9.0, [gate(26, 12, :right), gate(25, 15, :left), gate(25, 24, :left)])
+  course = aimer_trap([gate(25, 24, :left)])
   (index, expected) =
     each((0, "planner-start aimer-start"), (1, "planner-start aimer-miss"), (2, ""))
   map = map_of(course, index)

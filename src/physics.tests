@@ -1,5 +1,6 @@
 import random
-import ./samples { even_course }
+import ./plain_physics { plain_height, plain_step }
+import ./samples { course_on, even_course, ground, uneven_course }
 import ./track
 
 fn moved(outcome: Step) -> Skier {
@@ -72,60 +73,6 @@ test "a skier stops on a climb, and can't go over the edge" {
   expect step(course, Skier { ..at_start(course), x: 0 }, -100_000, metre) == :halted(:left_slope)
 }
 
-// The rest is a plain model of the rules in NOTES.md, which shares no code with the physics. Its
-// units are metres, seconds and radians.
-
-// Each grid point counts for less with distance, and for nothing from a square away.
-fn plain_height(ground: Slope, x: F64, y: F64) -> F64 {
-  column = x * 1000.0 / F64(ground.width) * F64(ground.columns - 1)
-  row = y * 1000.0 / F64(ground.length) * F64(ground.rows - 1)
-  var height = 0.0
-  for i, corner in ground.heights {
-    across = (F64(i % ground.columns) - column).abs()
-    down = (F64(i / ground.columns) - row).abs()
-    height += corner * max(1.0 - across, 0.0) * max(1.0 - down, 0.0)
-  }
-
-  height
-}
-
-data PlainStep { x: F64, speed: F64, seconds: F64, metres: F64, turned: F64, wasted: F64 }
-
-// Follows the arc in many short, straight pieces, and takes off the skid's waste at the end.
-fn plain_step(
-  course: Course,
-  skier: Skier,
-  heading: Heading,
-  descent: Descent,
-  pieces: Int = 40,
-) -> PlainStep {
-  (from, to) = (F64(skier.heading) / 1e6, F64(heading) / 1e6)
-  down = F64(descent) / 1000.0 / F64(pieces)
-  curvature = (to - from) / (F64(descent) / 1000.0)
-  var x = F64(skier.x) / 1000.0, y = F64(skier.y) / 1000.0, speed = F64(skier.speed) / 1e6
-  var seconds = 0.0, arc = 0.0, metres = 0.0
-  for piece in 0..pieces {
-    angle = (from + (to - from) * (F64(piece) + 0.5) / F64(pieces)).asin()
-    (across, on_map) = (down * angle.tan(), down / angle.cos())
-    drop = plain_height(course.slope, x, y) - plain_height(course.slope, x + across, y + down)
-    along = F64.hypot(on_map, drop)
-    load = F64.hypot(9.81 * on_map / along, speed * speed * curvature)
-    work = 9.81 * drop - (0.06 * load + 0.005 * speed * speed) * along
-    next = (speed * speed + 2.0 * work).sqrt()
-    seconds += 2.0 * along / (speed + next)
-    speed = next
-    x += across
-    y += down
-    arc += on_map
-    metres += along
-  }
-
-  turned = (to.asin() - from.asin()).abs()
-  skidded = turned - arc * 1000.0 / F64(course.skis.carving_radius)
-  wasted = max(skidded, 0.0).to_degrees() * F64(course.skis.waste) / 1000.0 / 100.0
-  PlainStep { x, speed: speed * (1.0 - wasted), seconds, metres, turned, wasted }
-}
-
 type Bump = Int where 0 <= it <= 100
 type Wish = Int where -700_000 <= it <= 700_000
 type UsualWaste = Int where 1 <= it <= 1000
@@ -136,10 +83,8 @@ test "on bumpy ground, each step of any line agrees with a plain model" (
   carving_radius: course.Radius,
   waste: UsualWaste,
 ) {
-  even = even_course(16, 0.0)
   heights = List.filled_by(20, i => F64(3 - i / 5) * 2.5 + F64(bumps[i]) / 100.0 + F64(i % 5) * 0.5)
-  ground = Slope { ..even.slope, columns: 5, rows: 4, heights }
-  bumpy = Course { ..even, slope: ground, skis: Skis { carving_radius, waste } }
+  bumpy = on_skis(uneven_course(16, 5, heights), Skis { carving_radius, waste })
   points = track.ski(bumpy, (number, _, _) => wishes[number]).points
   expect points.size == 17
   var seconds = 0.0, lost_in_skids = 0.0
@@ -164,8 +109,7 @@ test "on bumpy ground, each step of any line agrees with a plain model" (
 fn rough_course(edit rng: random.Rng) -> Course {
   (columns, rows) = (2 + rng.below(16), 2 + rng.below(8))
   heights = List.filled_by(columns * rows, _ => 0.6 * rng.float())
-  ground = Slope { width: 12 * metre, length: 2 * metre, columns, rows, heights }
-  Course { ..even_course(2, 0.0), slope: ground, start: 6 * metre }
+  course_on(ground(12 * metre, 2 * metre, columns, heights))
 }
 
 test "on rough ground, a skier has to climb all that lies between the ends of a step" (seed: u64) {
@@ -215,9 +159,7 @@ fn skating(course: Course) -> Course { Course { ..course, may_skate: true } }
 
 // Ground that's level across the hill, with a height for every half metre down it.
 fn profile(levels: [F64]) -> Course {
-  even = even_course(levels.size / 2, 0.0)
-  heights = List.filled_by(2 * levels.size, i => levels[i / 2])
-  Course { ..even, slope: Slope { ..even.slope, rows: levels.size, heights } }
+  uneven_course(levels.size / 2, 2, List.filled_by(2 * levels.size, i => levels[i / 2]))
 }
 
 test "on the flat, a skater ends a slow step at 2 m/s, in its length over his mean speed" {
@@ -277,9 +219,8 @@ fn terraced_course(edit rng: random.Rng) -> Course {
     level -= [0, 0, 10, 60][rng.below(4)]
   }
 
-  ground = Slope { width: 12 * metre, length: 2 * metre, columns, rows, heights }
   skis = Skis { carving_radius: 3 * metre + rng.below(10 * metre), waste: 1 + rng.below(3000) }
-  Course { ..even_course(2, 0.0), slope: ground, start: 6 * metre, skis }
+  on_skis(course_on(ground(12 * metre, 2 * metre, columns, heights)), skis)
 }
 
 // Whether a step rises outside the level squares has a model of its own, in slope.tests.

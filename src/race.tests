@@ -2,8 +2,7 @@ import random
 import ./course { Gate, Skis }
 import ./course_file
 import ./physics
-import ./samples { even_course, gate }
-import ./slope { Slope }
+import ./samples { aimer_trap, course_on, even_course, gate, ground, uneven_course }
 
 fn time_of(run: Run) -> Int {
   :finished(time) = run.verdict.outcome else panic("the run didn't finish")
@@ -26,7 +25,7 @@ test "with no gates on an even slope, nothing beats going straight" {
 }
 
 test "the planner gets through a pair of gates that catches the aimer out" {
-  race = hold(even_course(30, 9.0, [gate(26, 12, :right), gate(25, 15, :left)]), 16)
+  race = hold(aimer_trap(), 16)
   expect race.aimer.verdict.outcome == :missed(referee.Miss { gate: 1, fault: :wrong_side })
   expect race.planner.verdict.outcome is :finished(_)
 }
@@ -40,13 +39,8 @@ test "nobody finishes on the flat" {
 fn bumpy_course(edit rng: random.Rng) -> Course {
   drop = 3.0 + 2.0 * rng.float()
   heights = List.filled_by(9 * 5, i => F64(4 - i / 9) * drop + rng.float())
-  Course {
-    name: "Bumpy",
-    slope: Slope { width: 80 * metre, length: 40 * metre, columns: 9, rows: 5, heights },
-    start: 40 * metre,
-    gates: [],
-    skis: Skis { carving_radius: 4 * metre + rng.below(25 * metre), waste: 100 + rng.below(900) },
-  }
+  skis = Skis { carving_radius: 4 * metre + rng.below(25 * metre), waste: 100 + rng.below(900) }
+  Course { ..course_on(ground(80 * metre, 40 * metre, 9, heights)), skis }
 }
 
 // Someone swerves down at random, and a pole is set just inside each of his turns.
@@ -116,10 +110,8 @@ fn high_road(seed: Int, may_skate: Bool, rise: F64) -> (Course, Track) {
   }
 
   course = Course {
-    name: "High road",
-    slope: Slope { width: 6 * spacing, length: 48 * metre, columns, rows: 7, heights },
+    ..course_on(ground(6 * spacing, 48 * metre, columns, heights), [pole]),
     start: road + rng.below(2 * metre) - metre,
-    gates: [pole],
     skis: Skis { carving_radius: 6 * metre + rng.below(15 * metre), waste: 100 + rng.below(900) },
     may_skate,
   }
@@ -163,19 +155,12 @@ test "of two runs that miss the same gate, the one that's given ties is kept" {
 
 // One of the brisk sweeps stops a metre short of the aimer here, and mustn't be the one shown.
 test "when everyone stops on the last climb, the run that's shown got furthest up it" {
-  heights = [
+  tenths = [
     64, 42, 47, 62, 56, 46, 20, 41, 49, 28, 15, 16, 19, 11, 38, 3, 29, 10, 12, 28, 45, 42, 40, 41,
     37,
   ]
-  even = even_course(20, 0.0, [gate(22, 18, :right)])
-  ground = Slope {
-    ..even.slope,
-    columns: 5,
-    rows: 5,
-    heights: heights[..].map(tenths => F64(tenths) / 10.0),
-  }
-
-  race = hold(Course { ..even, slope: ground })
+  heights = tenths[..].map(height => F64(height) / 10.0)
+  race = hold(uneven_course(20, 5, heights, [gate(22, 18, :right)]))
   expect race.planner.verdict.outcome == :missed(referee.Miss { gate: 1, fault: :halted(:stopped) })
   expect race.aimer.track.end().y == 19 * metre and race.planner.track.end().y == 19 * metre
 }
@@ -184,17 +169,15 @@ test "when everyone stops on the last climb, the run that's shown got furthest u
 test "nobody gets over a rise that he hasn't the speed for" {
   levels = [2.0, 2.18, 1.6, 1.0, 0.5, 0.0]
   heights = List.filled_by(12, i => levels[i / 2])
-  ground = Slope { width: 40 * metre, length: 7500, columns: 2, rows: 6, heights }
-  race = hold(Course { ..even_course(8, 0.0), slope: ground }, 8)
+  race = hold(course_on(ground(40 * metre, 7500, 2, heights)), 8)
   expect race.aimer.verdict.outcome == :missed(referee.Miss { gate: 0, fault: :halted(:stopped) })
   expect race.planner.verdict.outcome == race.aimer.verdict.outcome
 }
 
 test "no line leads through a bank whose top is higher than the start" {
-  even = even_course(30, 6.0, [gate(28, 12, :right)])
   heights =
     List.filled_by(2 * 41, i => F64(1 - i / 41) * 6.0 + if i % 41 == 24 { 4.0 } else { 0.0 })
-  race = hold(Course { ..even, slope: Slope { ..even.slope, columns: 41, heights } }, 16)
+  race = hold(uneven_course(30, 41, heights, [gate(28, 12, :right)]), 16)
   expect race.planner.verdict.outcome is :missed(referee.Miss { gate: 0, .. })
 }
 
@@ -208,10 +191,8 @@ test "skaters cross the flat, and the planner still takes the shorter way" {
 }
 
 test "the planner skates round a low mound that stops the aimer" {
-  flat = even_course(20, 0.0)
   heights = List.filled_by(21 * 11, i => if i == 5 * 21 + 10 { 0.3 } else { 0.0 })
-  ground = Slope { ..flat.slope, columns: 21, rows: 11, heights }
-  race = hold(Course { ..flat, slope: ground, may_skate: true }, 8)
+  race = hold(Course { ..uneven_course(20, 21, heights), may_skate: true }, 8)
   expect race.aimer.verdict.outcome == :missed(referee.Miss { gate: 0, fault: :halted(:stopped) })
   expect time_of(race.planner) < 1050
 }

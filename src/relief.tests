@@ -1,12 +1,6 @@
-fn ramp(drop: F64) -> Slope {
-  Slope {
-    width: 4 * metre,
-    length: 4 * metre,
-    columns: 2,
-    rows: 2,
-    heights: [drop, drop, 0.0, 0.0],
-  }
-}
+import ./samples { ground }
+
+fn ramp(drop: F64) -> Slope { ground(4 * metre, 4 * metre, 2, [drop, drop, 0.0, 0.0]) }
 
 test "on an even slope, a contour runs straight across, with the higher ground above it" {
   field = sample(ramp(4.0), (x, y) => ramp(4.0).height(x, y))
@@ -23,7 +17,7 @@ test "contours are a metre apart, unless that would make too many" {
 test "steeper ground is darker" { expect darkness(ramp(2.0), 0, 0) > darkness(ramp(1.0), 0, 0) }
 
 test "on ground that tilts to one side, the contours are drawn where the heights say" {
-  tilted = Slope { ..ramp(0.0), heights: [3.5, 1.5, 2.5, 0.5] }
+  tilted = ground(4 * metre, 4 * metre, 2, [3.5, 1.5, 2.5, 0.5])
   lines = contours(tilted)
   expect lines.size == 3
   for i, line in lines {

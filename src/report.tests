@@ -1,4 +1,4 @@
-import ./samples { even_course, gate }
+import ./samples { aimer_trap, even_course, gate }
 
 test "each kind of miss is named, with gates counted from 1" {
   course = even_course(30, 8.0, [gate(21, 10, :right), gate(19, 20, :left)])
@@ -11,7 +11,7 @@ test "each kind of miss is named, with gates counted from 1" {
 }
 
 test "a skier who misses has no later times, and there's no gap" {
-  course = even_course(30, 9.0, [gate(26, 12, :right), gate(25, 15, :left)])
+  course = aimer_trap()
   lines = write(course, race.hold(course, 8)).lines().map(line => "{line}")
   expect lines[5].words().count() == 9
   expect lines[6].ends_with("missed       -     -")

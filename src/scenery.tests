@@ -1,4 +1,4 @@
-import ./samples { even_course, gate }
+import ./samples { aimer_trap, even_course }
 
 test "only skidded steps leave a smear" {
   course = even_course(6, 3.0)
@@ -7,7 +7,7 @@ test "only skidded steps leave a smear" {
 }
 
 test "a miss is marked level with its gate, or where the skier stopped" {
-  course = even_course(30, 9.0, [gate(26, 12, :right), gate(25, 15, :left)])
+  course = aimer_trap()
   runs = race.hold(course, 8)
   expect scene_of_miss(course, runs.planner) is none
   expect scene_of_miss(course, runs.aimer)?.y == 15_000

@@ -1,4 +1,4 @@
-import ./samples { even_course, gate }
+import ./samples { aimer_trap, even_course, gate }
 
 test "the captions give the referee's times, and the aimer's give the gap" {
   course = even_course(30, 8.0, [gate(23, 10, :right), gate(19, 20, :left)])
@@ -15,7 +15,7 @@ test "the captions give the referee's times, and the aimer's give the gap" {
 }
 
 test "the last caption of a run that misses names the miss" {
-  course = even_course(30, 9.0, [gate(26, 12, :right), gate(25, 15, :left)])
+  course = aimer_trap()
   aimer = captions(course, race.hold(course, 8), :aimer)
   expect aimer.size == 3 and aimer[2].headline == "Did not finish"
   expect aimer[2].detail == "missed gate 2: wrong side of the pole"

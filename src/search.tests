@@ -1,5 +1,6 @@
+import ./physics { Heading }
 import ./race
-import ./samples { even_course, gate }
+import ./samples { even_course, gate, uneven_course }
 
 fn wide_sweep(course: Course) -> Track {
   sweep(course, around_gates(course, 3 * metre), 16, each(Manner.all))
@@ -11,7 +12,7 @@ fn quickest_by_trying_all(course: Course, skier: Skier) -> Int? {
   if skier.y == course.slope.length { return skier.time }
   [-333_333, -100_000, 0, 100_000, 333_333]
     .filter_map(turn => {
-      heading = try physics.Heading.of(skier.heading + turn)
+      heading = try Heading.of(skier.heading + turn)
       :moved(next) = physics.step(course, skier, heading, metre) else return none
       if course.gates.any(each => physics.comes_within(skier, next, each.pole(), 200)) {
         return none
@@ -38,9 +39,8 @@ test "on a tiny course, the search is as quick as trying every sequence of turns
 }
 
 test "a sweep goes round a mound that stops a straight run" {
-  even = even_course(40, 10.0)
   heights = List.filled_by(25, i => F64(4 - i / 5) * 2.5 + if i == 12 { 6.0 } else { 0.0 })
-  course = Course { ..even, slope: slope.Slope { ..even.slope, columns: 5, rows: 5, heights } }
+  course = uneven_course(40, 5, heights)
   expect aimer.ski(course).halt == :stopped
   expect wide_sweep(course).halt is none
 }

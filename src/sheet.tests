@@ -1,4 +1,4 @@
-import ./samples { even_course, gate }
+import ./samples { aimer_trap, even_course, gate }
 
 fn sheet_of(course: Course, picked: List<Size>? = none) -> Text {
   runs = race.hold(course, 8)
@@ -25,7 +25,7 @@ test "the sheet has the name, the skis, and the chosen gates in course order" {
 }
 
 test "a panel has the table's figures, and tells of a miss only at its own gate" {
-  course = even_course(30, 9.0, [gate(26, 12, :right), gate(25, 15, :left), gate(25, 24, :left)])
+  course = aimer_trap([gate(25, 24, :left)])
   panels = panels_of(sheet_of(course))
   expect panels[0].contains("Aimer 0.0 0.3 0% ") and not panels[0].contains("missed")
   expect panels[1].contains("Aimer missed - - - - Aimer missed gate 2: wrong side of the pole.")
@@ -53,6 +53,6 @@ test "a long name is set smaller, and then cut" {
 }
 
 test "a panel shows the pole that made the aimer miss its own" {
-  course = even_course(30, 9.0, [gate(26, 12, :right), gate(25, 15, :left), gate(25, 28, :left)])
+  course = aimer_trap([gate(25, 28, :left)])
   expect panels_of(sheet_of(course))[1].contains("2 1 Gate 2 ")
 }

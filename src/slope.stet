@@ -184,27 +184,3 @@ fn Slope.rise(self, from: Size, to: Size) -> i128 {
 }
 
 pub fn blend(from: F64, to: F64, share: F64) -> F64 { from + (to - from) * share }
-
-test "heights are exact at the grid's points, and blended between them" {
-  heights: List<F64> = [8.0, 10.0, 8.0, 0.0, 4.0, 2.0]
-  slope = Slope { width: 20 * metre, length: 40 * metre, columns: 3, rows: 2, heights }
-  expect slope.height(0, 0) == 8.0
-  expect slope.height(10 * metre, 0) == 10.0
-  expect slope.height(20 * metre, 40 * metre) == 2.0
-  expect slope.height(5 * metre, 0) == 9.0
-  expect slope.height(15 * metre, 20 * metre) == 6.0
-}
-
-test "a way is cut at each grid line, and goes over a crest in the middle of a square" {
-  heights: List<F64> = [0.0, 4.0, 0.0, 4.0, 0.0, 0.0]
-  slope = Slope { width: 2 * metre, length: metre, columns: 3, rows: 2, heights }
-  var pieces = List<Piece>(), risen = 0.0
-  slope.follow(Place { x: 2 * metre, y: 0 }, Place { x: 0, y: 0 }, piece => pieces.push(piece))
-  expect pieces == [Piece { share: 0.5, drop: -4.0 }, Piece { share: 0.5, drop: 4.0 }]
-
-  slope.follow(Place { x: 0, y: 0 }, Place { x: metre, y: metre }, piece => {
-    risen += max(-piece.drop, 0.0)
-  })
-
-  expect risen == 2.0
-}

@@ -1,5 +1,5 @@
 import ./course { Gate }
-import ./samples { even_course }
+import ./samples { even_course, uneven_course }
 
 test "a step ends level with every gate, however they're spaced" {
   gates = [1, 2, 1003, 7777, 9999].map(y => Gate { x: 1000, y, side: :right })
@@ -26,11 +26,10 @@ test "however he steers, a skier is never faster than a free fall from the start
   wishes: [physics.Heading; 12],
   bumps: [u8; 9],
 ) {
-  even = even_course(12, 6.0)
   heights = List.filled_by(9, i => F64(2 - i / 3) * 4.0 + F64(bumps[i]) / 100.0)
-  ground = slope.Slope { ..even.slope, columns: 3, rows: 3, heights }
-  for skier in ski(Course { ..even, slope: ground }, (number, _, _) => wishes[number]).points {
-    drop = ground.height(even.start, 0) - ground.height(skier.x, skier.y)
+  course = uneven_course(12, 3, heights)
+  for skier in ski(course, (number, _, _) => wishes[number]).points {
+    drop = course.slope.height(course.start, 0) - course.slope.height(skier.x, skier.y)
     expect skier.metres_a_second().powi(2) <= 2.0 * 2.0 + 2.0 * 9.81 * drop
   }
 }
