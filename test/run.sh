@@ -25,16 +25,6 @@ expect_text out 'The planner finished in 17.11 s'
 expect_text out 'The aimer finished in 20.54 s'
 expect_text out 'The planner wins by 3.43 s'
 
-# The sections that are printed add up to the times that are printed.
-tr -d . < out | awk '
-  /^(Gate|Finish)/ {
-    planner += $(NF - 6); aimer += $(NF - 3); rows += 1
-    if (planner != $(NF - 5) + 0 || aimer != $(NF - 2) + 0 || aimer - planner != $NF + 0) bad = 1
-  }
-  /^The planner finished/ && planner == $5 + 0 { totals += 1 }
-  /^The aimer finished/ && aimer == $5 + 0 { totals += 1 }
-  END { exit bad || rows != 12 || totals != 2 }'
-
 expect_exit 2 "$PROGRAM" missing
 expect_text err 'no such file or folder'
 

@@ -59,7 +59,7 @@ class Shape:
 @cache
 def frames(animation):
     seconds = float(animation.get("dur").rstrip("s"))
-    times = [share * seconds for share in numbers(animation.get("keyTimes"))]
+    times = [float(share) * seconds for share in animation.get("keyTimes").split(";")]
     values = [numbers(value) for value in animation.get("values").split(";")]
     assert times == sorted(times) and times[0] == 0 and times[-1] <= seconds
     assert times[-1] == seconds or animation.get("calcMode") == "discrete"
@@ -102,6 +102,14 @@ class Picture:
     def __init__(self, path):
         self.root = xml.parse(path).getroot()
         self.by_id = {element.get("id"): element for element in self.root.iter()}
+
+        # A browser silently ignores a reference or an animation that's malformed. These are all
+        # checked, even those that are hidden at each moment that a script looks at.
+        for element in self.root.iter():
+            if tag(element) == "use":
+                assert element.get("href").removeprefix("#") in self.by_id
+            if "keyTimes" in element.attrib:
+                frames(element)
 
         # Loops of different lengths would drift apart.
         [duration] = {element.get("dur") for element in self.root.iter() if element.get("dur")}
