@@ -135,10 +135,10 @@ class Race:
     def closest(self, role, gate):
         points, pole = points_of(self.picture.by_id[role + "-track"]), self.poles[gate]
         return min(
-            abs((1 - t) ** 2 * start + 2 * t * (1 - t) * corner + t**2 * end - pole)
-            for start, corner, end in zip(points[::2], points[1::2], points[2::2])
+            abs(point - pole)
+            for start, corner, end in curves_of(points)
             if start.imag - 1 < pole.imag < end.imag + 1
-            for t in (i / 200 for i in range(201))
+            for point in along_curve(start, corner, end, 200)
         )
 
     # Just before and after anything should change, and the two ends of the loop.
@@ -148,17 +148,32 @@ class Race:
         return sorted(ends + [time + offset for time in times | {0} for offset in (-1e-3, 1e-3)])
 
 
-def points_of(path):
-    parts = numbers(path.get("d"))
+def points_in(path_data):
+    parts = numbers(path_data)
     return [complex(x, y) for x, y in zip(parts[::2], parts[1::2])]
+
+
+def points_of(path):
+    return points_in(path.get("d"))
+
+
+# The start, the corner and the end of each step's curve, from the points of a drawn track.
+def curves_of(points):
+    return zip(points[::2], points[1::2], points[2::2])
+
+
+# The points that cut a step's curve into pieces, with both of its ends.
+def along_curve(start, corner, end, pieces):
+    shares = (i / pieces for i in range(pieces + 1))
+    return [(1 - t) ** 2 * start + 2 * t * (1 - t) * corner + t**2 * end for t in shares]
 
 
 def is_near(a, b):
     return abs(a - b) < 1e-3
 
 
-def check_each(*checks):
-    for number, (text, words, *options) in enumerate(COURSES):
+def check_each(*checks, courses=COURSES):
+    for number, (text, words, *options) in enumerate(courses):
         print(f"course {number}: {words}")
         race = Race(text, words, *options)
         for check in checks:

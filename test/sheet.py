@@ -1,4 +1,4 @@
-#!/usr/bin/env python3
+#!/usr/bin/env -S python3 -B
 # Reads back the lesson's sheet, and judges it against the printed tables and the animation.
 import random
 import re
@@ -7,7 +7,8 @@ import xml.etree.ElementTree as xml
 from itertools import combinations
 from pathlib import Path
 
-from races import COURSES, ROLES, Race, course, points_of, zigzag
+from races import COURSES, ROLES, check_each, course, zigzag
+from races import along_curve, curves_of, points_in, points_of
 from viewer import numbers, tag
 
 # A turn that starts far from its pole, a long name, skiers who stop long before a gate, skaters who
@@ -37,8 +38,7 @@ def offset(element):
 
 # The corners of a path that's made of straight lines, with a list for each unbroken part.
 def parts_of(path):
-    parts = [numbers(part) for part in path.get("d").split("M")[1:]]
-    return [[complex(x, y) for x, y in zip(part[::2], part[1::2])] for part in parts]
+    return [points_in(part) for part in path.get("d").split("M")[1:]]
 
 
 def distance_to(point, parts):
@@ -136,9 +136,8 @@ def check_run(race, view, role, gate, cells):
     smeared = [view.on_paper(points_of(path)[0]) for path in race.picture.by_id[role + "-skids"]]
     track, skids = (parts_of(of_class(view.group, role + name)[0]) for name in ("-track", "-skids"))
     curves = []
-    for start, corner, end in zip(points[::2], points[1::2], points[2::2]):
-        shares = [i / 10 for i in range(11)]
-        curve = [(1 - t) ** 2 * start + 2 * t * (1 - t) * corner + t**2 * end for t in shares]
+    for start, corner, end in curves_of(points):
+        curve = along_curve(start, corner, end, 10)
         if end.imag > 0 and start.imag < view.size.imag:
             curves.append(curve)
         if view.shows(curve[5]):
@@ -239,6 +238,4 @@ def check_lesson(race):
             check_run(race, view, role, number - 1, cells)
 
 
-for number, (text, words, *options) in enumerate(COURSES + EXTREMES):
-    print(f"course {number}: {words}")
-    check_lesson(Race(text, words, *options))
+check_each(check_lesson, courses=COURSES + EXTREMES)
