@@ -44,6 +44,14 @@ test "a skid wastes the coach's share for each degree that wasn't carved" {
   expect (after_skidding(skis, turn, 10_000_000) - 9_301_696).abs() < 10
 }
 
+// README.md gives these. No step turns further than the hardest one from the limit on heading.
+test "a skid stops a skier dead from just under 4 on 10 m skis, and just over 2.6 on any" {
+  (carving_radius, gets_through, stops) = each((10 * metre, 3700, 3800), (1000 * metre, 2600, 2700))
+  turn = Turn { from: max_heading, to: max_heading - 333_333, descent: metre }
+  expect after_skidding(Skis { carving_radius, waste: gets_through }, turn, 10_000_000) > 0
+  expect after_skidding(Skis { carving_radius, waste: stops }, turn, 10_000_000) == 0
+}
+
 test "the slightest skid costs speed, and a turn right at the limit doesn't" {
   skis = Skis { carving_radius: 10 * metre, waste: 1 }
   expect after_skidding(skis, Turn { from: 0, to: 100_000, descent: metre }, 5000) == 5000

@@ -76,8 +76,9 @@ test "the reach of a skier who halts ends where he does" {
   expect turn_of(entries[0]).skid == 9 and entries[1..].all(entry => entry == :missed)
 }
 
-// A slow model, from the rules in NOTES.md. It works with levels on the map, and not with positions
-// in the track, and finds what a skid cost by skiing the step again on skis that can carve it.
+// A slow model, from the rules in README.md and NOTES.md. It works with levels on the map, and not
+// with positions in the track, and finds what a skid cost by skiing the step again on skis that can
+// carve it.
 data Model { course: read Course, run: read Run }
 
 fn Model.is_passed(self, number: Int) -> Bool {

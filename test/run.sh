@@ -20,6 +20,15 @@ expect_text() {
 
 examples=$(dirname "$0")/../examples
 
+# Prints the indented block of README.md that runs from one line to another.
+readme_block() {
+  sed -n "/^    $1/,/^    $2/p" "$examples/../README.md" | sed 's/^    //'
+}
+
+expect_exit 0 "$PROGRAM" "$examples/first-turns.txt"
+readme_block 'name First turns' 'heights 0 0 0' | diff - "$examples/first-turns.txt"
+readme_block 'First turns' 'The planner wins' | diff - out
+
 expect_exit 0 "$PROGRAM" "$examples/club-hill.txt"
 expect_text out 'The planner finished in 17.11 s'
 expect_text out 'The aimer finished in 20.54 s'
