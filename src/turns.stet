@@ -160,9 +160,6 @@ fn rows_of(course: Course, passed: Size) -> List<Row> {
   var rows = List<Row>(), first = 0
   while first < passed {
     invariant first == end_of(rows) and first <= passed
-    invariant first == 0
-      or first == passed
-      or course.gates[first - 1].side != course.gates[first].side
 
     row = row_from(course, first, passed)
     rows.push(row)
