@@ -96,6 +96,9 @@ pub fn judge(course: Course, track: Track) -> Verdict {
 
   var splits = List<Hundredths>()
   for number, gate in course.gates {
+    // The clock never runs back. Saying so spares the proof a long search.
+    invariant every i in 1..splits.size { splits[i - 1] <= splits[i] }
+
     skier = track.at_level(gate.y) else return verdict(never_reached(track, number), splits)
     found: Fault? = if ever_touches(track, gate) { :straddled } else { fault_at(gate, skier) }
     if found is some(fault) {
